@@ -1,0 +1,143 @@
+// Exact fractions of any size.
+
+import big { Integer }
+
+// A fraction is kept in its lowest terms, so `==` compares values.
+pub type Fraction { pub readonly numerator: Integer, pub readonly denominator: Integer }
+  claim @denominator.value() > 0
+
+pub Fraction is Equal
+
+// Write `Fraction(3)` for a whole number, and `Fraction(1, 4)` for a quarter.
+pub fn Fraction.new(numerator: Int, denominator: Int = 1) -> Fraction {
+  require denominator != 0
+  claim result.is_ratio(numerator, denominator)
+
+  Fraction.of_integers(Integer.from_int(numerator), Integer.from_int(denominator))
+}
+
+pub fn Fraction.of_integers(numerator: Integer, denominator: Integer) -> Fraction {
+  require not denominator.is_zero()
+  claim result.is_ratio(numerator.value(), denominator.value())
+
+  size = numerator.magnitude.gcd(denominator.magnitude)
+  common = Integer.from_sign_and_magnitude(denominator.negative, size)
+  Fraction {
+    numerator: divide_exactly(numerator, common),
+    denominator: divide_exactly(denominator, common),
+  }
+}
+
+// The library's gcd isn't proved, so this checks that it really is a divisor.
+fn divide_exactly(number: Integer, divisor: Integer) -> Integer {
+  claim result.value() * divisor.value() == number.value()
+
+  division = number.div_rem_floor(divisor) else panic("a denominator's divisor isn't 0")
+  if not division.remainder.is_zero() { panic("a common divisor leaves no remainder") }
+  division.quotient
+}
+
+pub fn Fraction.add(self, other: Fraction) -> Fraction {
+  claim result.is_sum(self, other)
+
+  Fraction.of_integers(
+    @numerator.mul(other.denominator).add(other.numerator.mul(@denominator)),
+    @denominator.mul(other.denominator),
+  )
+}
+
+pub fn Fraction.neg(self) -> Fraction {
+  claim result.top() == -@top() and result.bottom() == @bottom()
+
+  Fraction { numerator: @numerator.neg(), denominator: @denominator }
+}
+
+pub fn Fraction.sub(self, other: Fraction) -> Fraction {
+  claim result.is_ratio(
+    @top() * other.bottom() - other.top() * @bottom(),
+    @bottom() * other.bottom(),
+  )
+
+  @add(other.neg())
+}
+
+pub fn Fraction.mul(self, other: Fraction) -> Fraction {
+  claim result.is_ratio(@top() * other.top(), @bottom() * other.bottom())
+
+  Fraction.of_integers(@numerator.mul(other.numerator), @denominator.mul(other.denominator))
+}
+
+pub fn Fraction.div(self, divisor: Fraction) -> Fraction {
+  require not divisor.is_zero()
+  claim result.is_ratio(@top() * divisor.bottom(), @bottom() * divisor.top())
+
+  Fraction.of_integers(@numerator.mul(divisor.denominator), @denominator.mul(divisor.numerator))
+}
+
+pub fn Fraction.times(self, factor: Int) -> Fraction { @mul(Fraction(factor)) }
+
+pub fn Fraction.squared(self) -> Fraction {
+  claim result.top() == @top() * @top() and result.bottom() == @bottom() * @bottom()
+
+  Fraction { numerator: @numerator.mul(@numerator), denominator: @denominator.mul(@denominator) }
+}
+
+// Returns the largest whole number that isn't above this one.
+pub fn Fraction.floor(self) -> Fraction {
+  division = @numerator.div_rem_floor(@denominator) else panic("a denominator isn't 0")
+  Fraction { numerator: division.quotient, denominator: Integer.from_int(1) }
+}
+
+pub fn Fraction.ceil(self) -> Fraction { @neg().floor().neg() }
+
+pub fn Fraction.is_zero(self) -> Bool {
+  claim result == (@top() == 0)
+
+  @numerator.is_zero()
+}
+
+pub fn Fraction.is_negative(self) -> Bool {
+  claim result == (@top() < 0)
+
+  @numerator.negative and not @is_zero()
+}
+
+pub fn Fraction.is_positive(self) -> Bool {
+  claim result == (@top() > 0)
+
+  not @is_negative() and not @is_zero()
+}
+
+pub fn Fraction.is_whole(self) -> Bool { @denominator.to_int() == 1 }
+
+pub fn Fraction.is_below(self, other: Fraction) -> Bool {
+  claim result == not other.is_at_most(self)
+
+  @numerator.mul(other.denominator).compare(other.numerator.mul(@denominator)) < 0
+}
+
+pub fn Fraction.min(self, other: Fraction) -> Fraction {
+  if other.is_below(self) { other } else { self }
+}
+
+pub fn Fraction.max(self, other: Fraction) -> Fraction {
+  if @is_below(other) { other } else { self }
+}
+
+// The claims are written in terms of these definitions, which use whole numbers of any size.
+
+pub spec fn Fraction.top(self) -> Int { @numerator.value() }
+
+pub spec fn Fraction.bottom(self) -> Int { @denominator.value() }
+
+pub spec fn Fraction.is_ratio(self, top: Int, bottom: Int) -> Bool {
+  @top() * bottom == top * @bottom()
+}
+
+pub spec fn Fraction.is_sum(self, a: Fraction, b: Fraction) -> Bool {
+  @is_ratio(a.top() * b.bottom() + b.top() * a.bottom(), a.bottom() * b.bottom())
+}
+
+pub spec fn Fraction.is_at_most(self, other: Fraction) -> Bool {
+  @top() * other.bottom() <= other.top() * @bottom()
+}
