@@ -2,6 +2,9 @@
 
 import big { Integer }
 
+// The significant bits of an F64.
+const float_bits = 53
+
 // A fraction is kept in its lowest terms, so `==` compares values.
 pub type Fraction { pub readonly numerator: Integer, pub readonly denominator: Integer }
   claim @denominator.value() > 0
@@ -122,6 +125,55 @@ pub fn Fraction.min(self, other: Fraction) -> Fraction {
 
 pub fn Fraction.max(self, other: Fraction) -> Fraction {
   if @is_below(other) { other } else { self }
+}
+
+pub Fraction is Shown, FromText {
+  // Writes "3" or "-1/4".
+  fn text(self) -> Text {
+    if @is_whole() { "{@numerator}" } else { "{@numerator}/{@denominator}" }
+  }
+
+  fn read(text: Str) -> Fraction? { Fraction.parse(text) }
+}
+
+// Reads "3", "-1/4" or "0.35", exactly. Returns none for anything else, or for a number with more
+// digits than `max_digits`, since those take a long time to read.
+pub fn Fraction.parse(text: Str, max_digits: Size = big.max_decimal_digits) -> Fraction? {
+  if text.cut('/') is (top, some(bottom)) {
+    denominator = (try big.Nat.parse_decimal(bottom, max_digits)).to_integer()
+    if denominator.is_zero() { return none }
+    return Fraction.of_integers(try Integer.parse_decimal(top, max_digits), denominator)
+  }
+
+  (whole, after_point) = text.cut('.')
+  places = after_point else ""
+  if not places.bytes.all(byte => byte.is_digit()) { return none }
+  digits = try Integer.parse_decimal("{whole}{places}", max_digits)
+  Fraction.of_integers(digits, power_of_ten(places.size))
+}
+
+// Writes the fraction as a decimal, with this many digits after the point.
+pub fn Fraction.to_fixed(self, places: Size, rounding: Round = :half_even) -> Text {
+  scaled = @numerator.mul(power_of_ten(places))
+  rounded = scaled.div_rounded(@denominator, rounding) else panic("a denominator isn't 0")
+  sign = if rounded.negative { "-" } else { "" }
+  digits = rounded.magnitude.decimal().pad_start(places + 1, '0')
+  point = digits.size - places
+  if places == 0 { "{sign}{digits}" } else { "{sign}{digits[..point]}.{digits[point..]}" }
+}
+
+fn power_of_ten(exponent: Size) -> Integer { Integer.from_int(10).pow(exponent) }
+
+// Returns the nearest F64, or none if that would be infinite.
+pub fn Fraction.to_float(self) -> F64? { @numerator.divide_to_float(@denominator) }
+
+// Returns the exact value of a float, or none for an infinity or NaN. The float 0.1 isn't quite a
+// tenth, so use `parse` for a number that a person wrote.
+pub fn Fraction.from_float(number: F64) -> Fraction? {
+  (mantissa, exponent) = number.frexp()
+  digits = try Integer.from_float(mantissa.ldexp(float_bits))
+  shift = exponent - float_bits
+  Fraction.of_integers(digits.shl(max(shift, 0)), Integer.from_int(1).shl(max(-shift, 0)))
 }
 
 // The claims are written in terms of these definitions, which use whole numbers of any size.

@@ -33,3 +33,38 @@ test "fractions are ordered by value" {
   expect Fraction(-1, 2).min(Fraction(-1, 3)) == Fraction(-1, 2)
   expect Fraction(-1, 2).max(Fraction(-1, 3)) == Fraction(-1, 3)
 }
+
+test "whole numbers, ratios and decimals are read exactly" {
+  expect Fraction.parse("+12") == Fraction(12)
+  expect Fraction.parse("-6/8") == Fraction(-3, 4)
+  expect Fraction.parse("0.35") == Fraction(7, 20)
+  expect Fraction.parse("-.5") == Fraction(-1, 2)
+}
+
+test "other text isn't a fraction" {
+  text = each("", ".", "-", "1/0", "1/-2", "1/2/3", "1.5/2", ".-5", "1.2.3", " 1", "1e3", "/2")
+  expect Fraction.parse(text) is none
+}
+
+test "a fraction reads back from its text" (top: Int, bottom: Divisor) {
+  fraction = Fraction(top, bottom)
+  expect Fraction.parse("{fraction}") == fraction
+}
+
+test "a decimal is rounded as asked" {
+  expect Fraction(2, 3).to_fixed(2) == "0.67"
+  expect Fraction(1, 3000).to_fixed(2, :ceiling) == "0.01"
+  expect Fraction(-1, 3000).to_fixed(2) == "0.00"
+  expect Fraction(-101, 8).to_fixed(2) == "-12.62"
+  expect Fraction(5, 2).to_fixed(0) == "2"
+}
+
+test "a float comes back unchanged" (number: F64) {
+  expect Fraction.from_float(number)?.to_float() == if number.is_finite() { number } else { none }
+}
+
+test "a float's value is exact" {
+  expect Fraction.from_float(-0.375) == Fraction(-3, 8)
+  expect Fraction.from_float(0.1) == Fraction(3602879701896397, 1 << 55)
+  expect Fraction.from_float(F64.from_bits(1))?.to_float() == F64.from_bits(1)
+}
