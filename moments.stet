@@ -3,5 +3,14 @@
 pub module
 
 import ./src/fraction
+import ./src/problem
+import ./src/summary
 
+// An exact number of any size.
 pub type Fraction = fraction.Fraction
+
+// A mean and a variance, with the third and fourth central moments if they're known.
+pub type Moments = summary.Moments
+
+// Why a description or a combination was refused.
+pub type Problem = problem.Problem
