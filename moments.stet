@@ -4,6 +4,7 @@ pub module
 
 import ./src/fraction
 import ./src/problem
+import ./src/range
 import ./src/summary
 
 // An exact number of any size.
@@ -11,6 +12,9 @@ pub type Fraction = fraction.Fraction
 
 // A mean and a variance, with the third and fourth central moments if they're known.
 pub type Moments = summary.Moments
+
+// What's known of the values that a quantity can take.
+pub type Range = range.Range
 
 // Why a description or a combination was refused.
 pub type Problem = problem.Problem

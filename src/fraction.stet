@@ -93,6 +93,14 @@ pub fn Fraction.floor(self) -> Fraction {
 
 pub fn Fraction.ceil(self) -> Fraction { @neg().floor().neg() }
 
+// Returns the whole part of the square root.
+internal fn Fraction.floor_sqrt(self) -> Fraction {
+  require not @is_negative()
+
+  root = @floor().numerator.magnitude.sqrt()
+  Fraction { numerator: root.to_integer(), denominator: Integer.from_int(1) }
+}
+
 pub fn Fraction.is_zero(self) -> Bool {
   claim result == (@top() == 0)
 

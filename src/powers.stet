@@ -6,6 +6,8 @@ import ./fraction { Fraction }
 // Returns the averages after each outcome's weight is multiplied by X - root. That takes one more
 // power of X, so the result is one shorter.
 pub fn weighted(averages: [Fraction], root: Fraction) -> List<Fraction> {
+  claim result.size == max(averages.size - 1, 0)
+
   List.filled_by(max(averages.size - 1, 0), k => averages[k + 1].sub(root.mul(averages[k])))
 }
 

@@ -1,0 +1,71 @@
+// What's known of the values that a quantity can take.
+
+import ./fraction { Fraction }
+import ./powers
+import ./summary { Moments }
+
+// The limits are inclusive, and each is none if there isn't one.
+pub data Range { low: Fraction? = none, high: Fraction? = none, is_whole: Bool = false }
+
+// The range of a size, a time or a cost.
+pub fn Range.non_negative() -> Range { Range { low: Fraction(0) } }
+
+// The range 0, 1, 2 and so on, which a random number of terms has to be in.
+pub fn Range.count() -> Range { Range { low: Fraction(0), is_whole: true } }
+
+// Returns the same set of values, with whole limits if the values are whole.
+internal fn Range.tightened(self) -> Range {
+  if not @is_whole { return self }
+  Range { low: @low?.ceil(), high: @high?.floor(), is_whole: true }
+}
+
+// Whether a quantity that stays in this range can have these moments.
+internal fn Range.allows(self, moments: Moments) -> Bool {
+  range = @tightened()
+  averages = moments.about(Fraction(0))
+  range.allows_averages(averages)
+    and (not @is_whole or likely_gaps(moments)
+      .all(gap => { range.allows_averages(range.weighted_around(averages, gap)) }))
+}
+
+// Multiplying the outcomes' weights by something that's never negative in the range has to leave
+// weights that are possible too. This tries each such factor that could show otherwise.
+// allow(deep-input): Each call has fewer averages, and there are at most five to begin with.
+fn Range.allows_averages(self, averages: [Fraction]) -> Bool {
+  decreases averages.size
+
+  total = averages.first() else return true
+  if not total.is_positive() { return averages.all(average => average.is_zero()) }
+  if averages.size == 1 { return true }
+  if @low is some(low) and not @allows_averages(powers.weighted(averages, low)) { return false }
+  if @high is some(high) {
+    below_high = powers.weighted(averages, high).map(average => average.neg())
+    if not @allows_averages(below_high) { return false }
+  }
+
+  @allows_averages(@weighted_around(averages, averages[1].div(total)))
+}
+
+// Weights by (X - point)². For whole numbers it uses (X - k)(X - k - 1), with the point's two
+// neighbors, which is negative only in the gap between them.
+fn Range.weighted_around(self, averages: [Fraction], point: Fraction) -> List<Fraction> {
+  claim result.size == max(averages.size - 2, 0)
+
+  below = if @is_whole { point.floor() } else { point }
+  above = if @is_whole { below.add(Fraction(1)) } else { point }
+  powers.weighted(powers.weighted(averages, below), above)
+}
+
+// A fourth moment that's too small for whole numbers shows up around two gaps. One of them holds
+// an outcome of the two-outcome quantity with the same first three moments (Infusino, Kuna,
+// Lebowitz and Speer, "The truncated moment problem on N0"). Those outcomes are at middle ±
+// √square, so this returns a point in each gap that the root could lead to, given just its whole
+// part.
+fn likely_gaps(moments: Moments) -> List<Fraction> {
+  third = moments.third else return []
+  if moments.variance.is_zero() { return [] }
+  lean = third.div(moments.variance.times(2))
+  middle = moments.mean.add(lean)
+  root = lean.squared().add(moments.variance).floor_sqrt()
+  [root, root.add(Fraction(1))].flat_map(reach => [middle.sub(reach), middle.add(reach)])
+}
