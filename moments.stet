@@ -4,8 +4,12 @@ pub module
 
 import ./src/fraction
 import ./src/problem
+import ./src/quantity
 import ./src/range
 import ./src/summary
+
+// A random quantity, which is an input or a combination of inputs.
+pub type Quantity = quantity.Quantity
 
 // An exact number of any size.
 pub type Fraction = fraction.Fraction

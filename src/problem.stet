@@ -1,6 +1,11 @@
 // Why a description or a combination was refused.
 
-pub type Problem = negative_variance | impossible_moments | wrong_moment_count
+pub type Problem =
+  | negative_variance
+  | impossible_moments
+  | wrong_moment_count
+  | moments_outside_range
+  | shared_source(Text)
 
 pub Problem is Shown {
   fn text(self) -> Text {
@@ -8,6 +13,8 @@ pub Problem is Shown {
       :negative_variance => "a variance or a standard deviation can't be negative"
       :impossible_moments => "no random quantity has these moments"
       :wrong_moment_count => "give the first two, three or four moments"
+      :moments_outside_range => "no quantity that stays in this range has these moments"
+      :shared_source(name) => "both values depend on \"{name}\", so they aren't independent"
     }
   }
 }

@@ -69,3 +69,21 @@ fn likely_gaps(moments: Moments) -> List<Fraction> {
   root = lean.squared().add(moments.variance).floor_sqrt()
   [root, root.add(Fraction(1))].flat_map(reach => [middle.sub(reach), middle.add(reach)])
 }
+
+internal fn Range.only(value: Fraction) -> Range {
+  Range { low: value, high: value, is_whole: value.is_whole() }
+}
+
+internal fn Range.negated(self) -> Range {
+  Range { low: @high?.neg(), high: @low?.neg(), is_whole: @is_whole }
+}
+
+internal fn Range.sum(self, other: Range) -> Range {
+  Range {
+    low: sum_of_limits(@low, other.low),
+    high: sum_of_limits(@high, other.high),
+    is_whole: @is_whole and other.is_whole,
+  }
+}
+
+fn sum_of_limits(a: Fraction?, b: Fraction?) -> Fraction? { (try a).add(try b) }

@@ -74,7 +74,12 @@ internal fn least_fourth(variance: Fraction, third: Fraction) -> Fraction {
 }
 
 // A quantity that doesn't vary has no unknown moments, however few were given.
-fn assemble(mean: Fraction, variance: Fraction, third: Fraction?, fourth: Fraction?) -> Moments {
+internal fn assemble(
+  mean: Fraction,
+  variance: Fraction,
+  third: Fraction?,
+  fourth: Fraction?,
+) -> Moments {
   proved require variance.top() >= 0
   claim result.mean == mean and result.variance == variance
 

@@ -1,0 +1,41 @@
+// The named inputs that a quantity depends on, and the variance that each causes by itself.
+
+import ./fraction { Fraction }
+
+// An input stays here even if its part is 0, since the quantity can still depend on it.
+internal type Sources { internal readonly parts: Map<Text, Fraction> = Map() }
+
+internal fn Sources.empty() -> Sources {
+  claim every name: Text { not result.has(name) }
+
+  Sources {}
+}
+
+internal fn Sources.has(self, name: Str) -> Bool { @parts.has(name) }
+
+// Returns the name of an input that both have.
+internal fn Sources.shared_with(self, other: Sources) -> Text? {
+  claim if result is some(name) { @has(name) and other.has(name) }
+  claim if result is none {
+    every name: Text { not (@has(name) and other.has(name)) }
+  }
+
+  for name, _ in other.parts {
+    if @has(name) { return name }
+  }
+
+  none
+}
+
+internal fn Sources.add(edit self, name: Str, part: Fraction) {
+  claim every each: Text { @has(each) == ((old self).has(each) or each == name) }
+
+  @parts[name] = if @parts.get(name) is some(earlier) { earlier.add(part) } else { part }
+}
+
+// Adds each of the other's inputs, with its part multiplied by `factor`.
+internal fn Sources.add_all(edit self, other: Sources, factor: Fraction) {
+  claim every name: Text { @has(name) == ((old self).has(name) or other.has(name)) }
+
+  for name, part in other.parts { @add(name, part.mul(factor)) }
+}
