@@ -2,6 +2,7 @@
 // quantity.stet sees to. A result's third or fourth moment is unknown if an argument's is.
 
 import ./fraction { Fraction }
+import ./powers
 import ./summary { Moments, assemble }
 
 internal fn constant(value: Fraction) -> Moments { assemble(value, Fraction(0), none, none) }
@@ -23,4 +24,16 @@ internal fn negated(moments: Moments) -> Moments {
   claim result.mean.top() == -moments.mean.top() and result.mean.bottom() == moments.mean.bottom()
 
   assemble(moments.mean.neg(), moments.variance, moments.third?.neg(), moments.fourth)
+}
+
+// Each power of a product averages to the product of the two averages.
+internal fn product(a: Moments, b: Moments) -> Moments {
+  claim result.mean.is_ratio(a.mean.top() * b.mean.top(), a.mean.bottom() * b.mean.bottom())
+
+  mean = a.mean.mul(b.mean)
+  variance = a.variance.mul(b.mean.squared().add(b.variance)).add(b.variance.mul(a.mean.squared()))
+  of_a = a.about(Fraction(0))
+  of_b = b.about(Fraction(0))
+  central = powers.about(List.filled_by(min(of_a.size, of_b.size), k => of_a[k].mul(of_b[k])), mean)
+  assemble(mean, variance, central.get(3), central.get(4))
 }

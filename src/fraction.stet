@@ -42,6 +42,7 @@ fn divide_exactly(number: Integer, divisor: Integer) -> Integer {
 
 pub fn Fraction.add(self, other: Fraction) -> Fraction {
   claim result.is_sum(self, other)
+  claim if @top() >= 0 and other.top() >= 0 { result.top() >= 0 }
 
   Fraction.of_integers(
     @numerator.mul(other.denominator).add(other.numerator.mul(@denominator)),
@@ -66,6 +67,7 @@ pub fn Fraction.sub(self, other: Fraction) -> Fraction {
 
 pub fn Fraction.mul(self, other: Fraction) -> Fraction {
   claim result.is_ratio(@top() * other.top(), @bottom() * other.bottom())
+  claim if @top() >= 0 and other.top() >= 0 { result.top() >= 0 }
 
   Fraction.of_integers(@numerator.mul(other.numerator), @denominator.mul(other.denominator))
 }
@@ -81,6 +83,7 @@ pub fn Fraction.times(self, factor: Int) -> Fraction { @mul(Fraction(factor)) }
 
 pub fn Fraction.squared(self) -> Fraction {
   claim result.top() == @top() * @top() and result.bottom() == @bottom() * @bottom()
+  claim result.top() >= 0
 
   Fraction { numerator: @numerator.mul(@numerator), denominator: @denominator.mul(@denominator) }
 }

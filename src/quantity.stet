@@ -70,6 +70,36 @@ pub fn Quantity.neg(self) -> Quantity {
   Quantity { moments: formulas.negated(@moments), range: @range.negated(), sources: @sources }
 }
 
+// The product of two independent quantities.
+pub fn Quantity.mul(self, other: Quantity) -> Quantity fails Problem {
+  claim succeeds == are_independent(self, other)
+  claim if succeeds { result.has_sources_of(self, other) }
+
+  refuse_shared(@sources, other.sources)
+  @independent_product(other)
+}
+
+// The quantity times a fixed number. To add a value to itself, scale it by 2.
+pub fn Quantity.scaled(self, factor: Fraction) -> Quantity {
+  claim every name: Text { result.depends_on(name) == @depends_on(name) }
+
+  @independent_product(Quantity.constant(factor))
+}
+
+fn Quantity.independent_product(self, other: Quantity) -> Quantity {
+  proved require are_independent(self, other)
+  claim result.has_sources_of(self, other)
+
+  var sources = Sources.empty()
+  sources.add_all(@sources, other.mean().squared())
+  sources.add_all(other.sources, @mean().squared())
+  Quantity {
+    moments: formulas.product(@moments, other.moments),
+    range: @range.product(other.range),
+    sources,
+  }
+}
+
 fn refuse_shared(a: Sources, b: Sources) fails Problem {
   if a.shared_with(b) is some(name) { fail Problem.shared_source(name) }
 }

@@ -87,3 +87,30 @@ internal fn Range.sum(self, other: Range) -> Range {
 }
 
 fn sum_of_limits(a: Fraction?, b: Fraction?) -> Fraction? { (try a).add(try b) }
+
+internal fn Range.product(self, other: Range) -> Range {
+  Range {
+    low: highest_product(@negated(), other)?.neg(),
+    high: highest_product(self, other),
+    is_whole: @is_whole and other.is_whole,
+  }
+}
+
+fn highest_product(a: Range, b: Range) -> Fraction? {
+  if grows_without_limit(a, b) or grows_without_limit(b, a) { return none }
+  var highest: Fraction? = none
+  for x in a.limits() {
+    for y in b.limits() { highest = highest?.max(x.mul(y)) else x.mul(y) }
+  }
+
+  // If one range has no limits at all, the other is just 0, or the product would have none.
+  highest else Fraction(0)
+}
+
+// Whether an open end of `open` can meet a value of the same sign.
+fn grows_without_limit(open: Range, other: Range) -> Bool {
+  (open.high is none and (other.high?.is_positive() else true))
+    or (open.low is none and (other.low?.is_negative() else true))
+}
+
+fn Range.limits(self) -> List<Fraction> { [@low, @high].filter_map(limit => limit) }

@@ -78,3 +78,18 @@ test "moments that need a negative chance are refused" {
   is_real = weighted.all(((_, weight)) => weight >= 0)
   expect is_allowed(between(0, 4, true), averages_of(weighted)) == is_real
 }
+
+// In this test, 1000 stands for an open end.
+fn limit(value: Int) -> Fraction? {
+  if value.abs() >= 1000 { none } else { Fraction(value) }
+}
+
+test "a product's limits are the extreme products of its factors' limits" {
+  a = (each(-1000, -2, 0, 3), each(-2, 0, 5, 1000))
+  b = (each(-1000, -3, 0, 2), each(-1, 0, 4, 1000))
+  if a.0 > a.1 or b.0 > b.1 { return }
+  corners = [a.0 * b.0, a.0 * b.1, a.1 * b.0, a.1 * b.1].sorted()
+  first = Range { low: limit(a.0), high: limit(a.1) }
+  second = Range { low: limit(b.0), high: limit(b.1) }
+  expect first.product(second) == Range { low: limit(corners[0]), high: limit(corners[3]) }
+}
