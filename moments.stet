@@ -11,6 +11,12 @@ import ./src/summary
 // A random quantity, which is an input or a combination of inputs.
 pub type Quantity = quantity.Quantity
 
+// A row of a table of outcomes.
+pub type Outcome = quantity.Outcome
+
+// One of the quantities that a mixture chooses among.
+pub type Branch = quantity.Branch
+
 // An exact number of any size.
 pub type Fraction = fraction.Fraction
 

@@ -37,3 +37,31 @@ internal fn product(a: Moments, b: Moments) -> Moments {
   central = powers.about(List.filled_by(min(of_a.size, of_b.size), k => of_a[k].mul(of_b[k])), mean)
   assemble(mean, variance, central.get(3), central.get(4))
 }
+
+// One of the things that a mixture can turn out to be.
+internal data Component { chance: Fraction, moments: Moments } where not chance.is_negative()
+
+// Each central moment of a mixture averages its components' moments about the overall mean. The
+// chances have to add up to 1.
+internal fn mixture(components: [Component]) -> Moments {
+  var mean = Fraction(0)
+  for component in components {
+    mean = mean.add(component.chance.mul(component.moments.mean))
+  }
+
+  var variance = Fraction(0), third: Fraction? = Fraction(0), fourth: Fraction? = Fraction(0)
+  for Component { chance, moments } in components {
+    invariant variance.top() >= 0
+
+    variance = variance.add(chance.mul(moments.variance.add(moments.mean.sub(mean).squared())))
+    averages = moments.about(mean)
+    third = add_weighted(third, chance, averages.get(3))
+    fourth = add_weighted(fourth, chance, averages.get(4))
+  }
+
+  assemble(mean, variance, third, fourth)
+}
+
+fn add_weighted(total: Fraction?, chance: Fraction, term: Fraction?) -> Fraction? {
+  (try total).add(chance.mul(try term))
+}

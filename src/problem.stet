@@ -1,10 +1,14 @@
 // Why a description or a combination was refused.
 
+import ./fraction { Fraction }
+
 pub type Problem =
   | negative_variance
   | impossible_moments
   | wrong_moment_count
   | moments_outside_range
+  | negative_chance
+  | wrong_total_chance(Fraction)
   | shared_source(Text)
 
 pub Problem is Shown {
@@ -14,6 +18,8 @@ pub Problem is Shown {
       :impossible_moments => "no random quantity has these moments"
       :wrong_moment_count => "give the first two, three or four moments"
       :moments_outside_range => "no quantity that stays in this range has these moments"
+      :negative_chance => "a chance can't be negative"
+      :wrong_total_chance(total) => "the chances add up to {total}, and not to 1"
       :shared_source(name) => "both values depend on \"{name}\", so they aren't independent"
     }
   }

@@ -11,6 +11,10 @@ import ./summary { Moments }
 // the same name to be one source.
 pub type Quantity { pub readonly moments: Moments, pub readonly range: Range, sources: Sources }
 
+pub data Outcome { value: Fraction, chance: Fraction }
+
+pub data Branch { quantity: Quantity, chance: Fraction }
+
 // A number that's certain. It has no source, so it combines with anything.
 pub fn Quantity.constant(value: Fraction) -> Quantity {
   claim every name: Text { not result.depends_on(name) }
@@ -28,6 +32,15 @@ pub fn Quantity.from_moments(name: Str, moments: Moments, range: Range = Range {
   var sources = Sources.empty()
   sources.add(name, moments.variance)
   Quantity { moments, range: range.tightened(), sources }
+}
+
+// An input that's known by a table. The chances have to add up to exactly 1.
+pub fn Quantity.from_outcomes(name: Str, outcomes: [Outcome]) -> Quantity fails Problem {
+  claim if succeeds { result.depends_on(name) }
+
+  Quantity.mixture(name, outcomes.map(outcome => {
+    Branch { quantity: Quantity.constant(outcome.value), chance: outcome.chance }
+  }))
 }
 
 pub fn Quantity.mean(self) -> Fraction { @moments.mean }
@@ -100,6 +113,58 @@ fn Quantity.independent_product(self, other: Quantity) -> Quantity {
   }
 }
 
+// One of the branches, chosen at random. The choice is an input too, called `name`, and it has to
+// be independent of the branches. They may share sources with each other, since only one happens.
+pub fn Quantity.mixture(name: Str, branches: [Branch]) -> Quantity fails Problem {
+  claim if any_depends_on(branches, name) { fails }
+  claim if succeeds {
+    every each: Text {
+      result.depends_on(each) == (each == name or any_depends_on(branches, each))
+    }
+  }
+
+  check_chances(branches)
+  var sources = sources_of(branches)
+  if sources.has(name) { fail Problem.shared_source(name) }
+
+  // A branch that never happens mustn't widen the range, or make a moment unknown.
+  var components = List<formulas.Component>(), range: Range? = none, within = Fraction(0)
+  for Branch { quantity, chance } in branches {
+    if chance.is_zero() { continue }
+    components.push(formulas.Component { chance, moments: quantity.moments })
+    range = range?.union(quantity.range) else quantity.range
+    within = within.add(chance.mul(quantity.variance()))
+  }
+
+  // The choice causes the variance that isn't within the branches.
+  moments = formulas.mixture(components)
+  sources.add(name, moments.variance.sub(within))
+  Quantity { moments, range: range else panic("chances that add up to 1 aren't all 0"), sources }
+}
+
+fn sources_of(branches: [Branch]) -> Sources {
+  claim every name: Text { result.has(name) == any_depends_on(branches, name) }
+
+  var sources = Sources.empty()
+  for at, branch in branches {
+    invariant every name: Text { sources.has(name) == any_depends_on(branches[..at], name) }
+
+    sources.add_all(branch.quantity.sources, branch.chance)
+  }
+
+  sources
+}
+
+fn check_chances(branches: [Branch]) fails Problem {
+  var total = Fraction(0)
+  for branch in branches {
+    if branch.chance.is_negative() { fail Problem.negative_chance }
+    total = total.add(branch.chance)
+  }
+
+  if total != Fraction(1) { fail Problem.wrong_total_chance(total) }
+}
+
 fn refuse_shared(a: Sources, b: Sources) fails Problem {
   if a.shared_with(b) is some(name) { fail Problem.shared_source(name) }
 }
@@ -114,4 +179,8 @@ pub spec fn Quantity.has_sources_of(self, a: Quantity, b: Quantity) -> Bool {
   every name: Text {
     @depends_on(name) == (a.depends_on(name) or b.depends_on(name))
   }
+}
+
+pub spec fn any_depends_on(branches: [Branch], name: Text) -> Bool {
+  any branch in branches { branch.quantity.depends_on(name) }
 }

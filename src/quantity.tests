@@ -73,3 +73,48 @@ test "a product of values that share a source is refused" {
   product = input("a", 0, 1).mul(input("b", 0, 1))
   expect product.add(input("b", 0, 1)) fails :shared_source("b")
 }
+
+// Each row has a value and its chance in percent.
+fn from_percents(name: Str, rows: [(Int, Int)]) -> Quantity {
+  outcomes = rows.map(((value, percent)) => Outcome {
+    value: Fraction(value),
+    chance: Fraction(percent, 100),
+  })
+
+  Quantity.from_outcomes(name, outcomes)
+}
+
+fn either(name: Str, a: Quantity, b: Quantity, chance: Fraction = Fraction(1, 2)) -> Quantity {
+  Quantity.mixture(name, [
+    Branch { quantity: a, chance },
+    Branch { quantity: b, chance: Fraction(1).sub(chance) },
+  ])
+}
+
+test "a table may be unsorted, repeat a value, and have rows that never happen" {
+  quantity = from_percents("a", [(4, 20), (0, 75), (-9, 0), (4, 5)])
+  expect quantity.moments == spike("a").moments and quantity.range == spike("a").range
+}
+
+test "a table's chances have to be real ones" {
+  expect from_percents("a", []) fails :wrong_total_chance(_)
+  expect from_percents("a", [(1, 50), (2, each(49, 51))]) fails :wrong_total_chance(_)
+  expect from_percents("a", [(1, 110), (2, -10)]) fails :negative_chance
+}
+
+test "a mixture's variance includes the gap between its branches" {
+  mixed = either("day", input("a", 10, 4), input("b", 20, 6))
+  expect mixed.moments == Moments(Fraction(15), Fraction(30))
+}
+
+test "a branch that never happens hides nothing" {
+  mixed = either("day", spike("a"), input("b", 20, 6), Fraction(1))
+  expect mixed.moments == spike("a").moments and mixed.range == spike("a").range
+}
+
+test "branches may share a source with each other, but not with the choice" {
+  mixed = either("sign", spike("a"), spike("a").neg())
+  expect mixed.moments.powers() == wholes([0, 4, 0, 64])
+  expect either("a", spike("b"), spike("a")) fails :shared_source("a")
+  expect mixed.add(either("sign", spike("b"), spike("c"))) fails :shared_source("sign")
+}

@@ -114,3 +114,12 @@ fn grows_without_limit(open: Range, other: Range) -> Bool {
 }
 
 fn Range.limits(self) -> List<Fraction> { [@low, @high].filter_map(limit => limit) }
+
+// Returns the smallest range that holds both.
+internal fn Range.union(self, other: Range) -> Range {
+  Range {
+    low: if (@low, other.low) is (some(a), some(b)) { a.min(b) } else { none },
+    high: if (@high, other.high) is (some(a), some(b)) { a.max(b) } else { none },
+    is_whole: @is_whole and other.is_whole,
+  }
+}
