@@ -3,6 +3,7 @@
 
 import ./fraction { Fraction }
 import ./powers
+import ./problem { Problem }
 import ./summary { Moments, assemble }
 
 internal fn constant(value: Fraction) -> Moments { assemble(value, Fraction(0), none, none) }
@@ -64,4 +65,48 @@ internal fn mixture(components: [Component]) -> Moments {
 
 fn add_weighted(total: Fraction?, chance: Fraction, term: Fraction?) -> Fraction? {
   (try total).add(chance.mul(try term))
+}
+
+// The sum of `count` independent draws of `term`. Its cumulant generating function is the count's,
+// applied to the term's, and these formulas are that function's first four derivatives.
+internal fn random_sum(count: Moments, term: Moments) -> Moments {
+  require not count.mean.is_negative()
+
+  mean = count.mean.mul(term.mean)
+  variance = count.mean.mul(term.variance).add(count.variance.mul(term.mean.squared()))
+  assemble(
+    mean,
+    variance,
+    third_of_random_sum(count, term),
+    fourth_of_random_sum(count, term, variance),
+  )
+}
+
+fn third_of_random_sum(count: Moments, term: Moments) -> Fraction? {
+  count.mean.mul(try term.third)
+    .add(count.variance.mul(term.mean).mul(term.variance).times(3))
+    .add((try count.third).mul(term.mean.squared()).mul(term.mean))
+}
+
+fn fourth_of_random_sum(count: Moments, term: Moments, variance: Fraction) -> Fraction? {
+  square = term.mean.squared()
+  pairs = term.mean.mul(try term.third).times(4).add(term.variance.squared().times(3))
+  cumulant = count.mean.mul(try fourth_cumulant(term))
+    .add(count.variance.mul(pairs))
+    .add((try count.third).mul(square).mul(term.variance).times(6))
+    .add((try fourth_cumulant(count)).mul(square.squared()))
+
+  cumulant.add(normal_fourth(variance))
+}
+
+fn fourth_cumulant(moments: Moments) -> Fraction? {
+  (try moments.fourth).sub(normal_fourth(moments.variance))
+}
+
+// The fourth central moment of a normal curve. The fourth cumulant is the excess over this.
+fn normal_fourth(variance: Fraction) -> Fraction { variance.squared().times(3) }
+
+// Every cumulant of a Poisson count is its mean.
+internal fn poisson(mean: Fraction) -> Moments fails Problem {
+  Moments(mean, mean, mean, mean.add(normal_fourth(mean)))
 }

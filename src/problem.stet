@@ -9,6 +9,7 @@ pub type Problem =
   | moments_outside_range
   | negative_chance
   | wrong_total_chance(Fraction)
+  | not_a_count
   | shared_source(Text)
 
 pub Problem is Shown {
@@ -20,6 +21,7 @@ pub Problem is Shown {
       :moments_outside_range => "no quantity that stays in this range has these moments"
       :negative_chance => "a chance can't be negative"
       :wrong_total_chance(total) => "the chances add up to {total}, and not to 1"
+      :not_a_count => "a number of terms has to be known to be whole, and not negative"
       :shared_source(name) => "both values depend on \"{name}\", so they aren't independent"
     }
   }

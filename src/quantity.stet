@@ -43,6 +43,13 @@ pub fn Quantity.from_outcomes(name: Str, outcomes: [Outcome]) -> Quantity fails 
   }))
 }
 
+// An input that counts arrivals which don't affect each other. Its variance is its mean.
+pub fn Quantity.poisson(name: Str, mean: Fraction) -> Quantity fails Problem {
+  claim if succeeds { result.depends_on(name) }
+
+  Quantity.from_moments(name, formulas.poisson(mean), Range.count())
+}
+
 pub fn Quantity.mean(self) -> Fraction { @moments.mean }
 
 pub fn Quantity.variance(self) -> Fraction {
@@ -109,6 +116,27 @@ fn Quantity.independent_product(self, other: Quantity) -> Quantity {
   Quantity {
     moments: formulas.product(@moments, other.moments),
     range: @range.product(other.range),
+    sources,
+  }
+}
+
+// The sum of `count` terms, where the count is independent of them. All of the term's inputs are
+// drawn afresh for each term. So for a factor that's the same for all of them, such as the day's
+// pace, multiply the sum by it, and not the term.
+pub fn Quantity.random_sum(count: Quantity, term: Quantity) -> Quantity fails Problem {
+  claim succeeds == (are_independent(count, term) and count.range.is_count())
+  claim if succeeds { result.has_sources_of(count, term) }
+
+  refuse_shared(count.sources, term.sources)
+  if not count.range.is_count() { fail Problem.not_a_count }
+  var sources = Sources.empty()
+  sources.add_all(count.sources, term.mean().squared())
+  sources.add_all(term.sources, count.mean())
+
+  // The sum is extreme when every term is, so it has the limits of a product.
+  Quantity {
+    moments: formulas.random_sum(count.moments, term.moments),
+    range: count.range.product(term.range),
     sources,
   }
 }

@@ -118,3 +118,37 @@ test "branches may share a source with each other, but not with the choice" {
   expect either("a", spike("b"), spike("a")) fails :shared_source("a")
   expect mixed.add(either("sign", spike("b"), spike("c"))) fails :shared_source("sign")
 }
+
+test "a fixed number of terms is a plain sum" {
+  sum = spike("a").add(spike("b")).add(spike("c"))
+  repeated = Quantity.random_sum(Quantity.constant(Fraction(3)), spike("a"))
+  expect repeated.moments == sum.moments and repeated.range == sum.range
+}
+
+test "a random sum's variance comes from both its count and its terms" {
+  total = Quantity.random_sum(input("jobs", 20, 30, Range.count()), input("size", 5, 4))
+  expect total.moments == Moments(Fraction(100), Fraction(20 * 4 + 30 * 25))
+}
+
+test "a random share of Poisson arrivals is Poisson" {
+  kept = Quantity.random_sum(
+    Quantity.poisson("jobs", Fraction(8)),
+    from_percents("kept", [(0, 75), (1, 25)]),
+  )
+  expect kept.moments.powers() == wholes([2, 6, 22, 94]) and kept.range == Range.count()
+}
+
+test "no terms add up to 0" {
+  total = Quantity.random_sum(Quantity.poisson("jobs", Fraction(0)), input("size", 5, 4))
+  expect total.moments.powers() == wholes([0, 0, 0, 0])
+  expect Quantity.poisson("jobs", Fraction(-1)) fails :negative_variance
+}
+
+test "a count has to be whole, not negative, and independent of the terms" {
+  size = spike("size")
+  expect Quantity.random_sum(input("jobs", 20, 30, Range.non_negative()), size) fails :not_a_count
+  expect Quantity.random_sum(from_percents("jobs", [(-1, 1), (9, 99)]), size) fails :not_a_count
+  expect Quantity.random_sum(Quantity.constant(Fraction(3, 2)), size) fails :not_a_count
+  expect Quantity.random_sum(size, size) fails :shared_source("size")
+  expect Quantity.random_sum(spike("jobs"), size).add(size) fails :shared_source("size")
+}

@@ -13,6 +13,10 @@ pub fn Range.non_negative() -> Range { Range { low: Fraction(0) } }
 // The range 0, 1, 2 and so on, which a random number of terms has to be in.
 pub fn Range.count() -> Range { Range { low: Fraction(0), is_whole: true } }
 
+internal fn Range.is_count(self) -> Bool {
+  @is_whole and @low is some(low) and not low.is_negative()
+}
+
 // Returns the same set of values, with whole limits if the values are whole.
 internal fn Range.tightened(self) -> Range {
   if not @is_whole { return self }
