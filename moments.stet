@@ -2,6 +2,7 @@
 
 pub module
 
+import ./src/breakdown
 import ./src/fraction
 import ./src/problem
 import ./src/quantity
@@ -25,6 +26,12 @@ pub type Moments = summary.Moments
 
 // What's known of the values that a quantity can take.
 pub type Range = range.Range
+
+// A variance, split among the inputs that cause it.
+pub type Breakdown = breakdown.Breakdown
+
+// One input's part of a variance.
+pub type Contribution = breakdown.Contribution
 
 // Why a description or a combination was refused.
 pub type Problem = problem.Problem

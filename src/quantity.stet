@@ -1,5 +1,6 @@
 // Random quantities, and the ways to combine them.
 
+import ./breakdown { Breakdown, break_down }
 import ./formulas
 import ./fraction { Fraction }
 import ./problem { Problem }
@@ -57,6 +58,9 @@ pub fn Quantity.variance(self) -> Fraction {
 
   @moments.variance
 }
+
+// What each input contributes to the variance.
+pub fn Quantity.breakdown(self) -> Breakdown { break_down(@variance(), @sources) }
 
 // Whether the input with this name went into the quantity.
 pub fn Quantity.depends_on(self, name: Str) -> Bool { @sources.has(name) }

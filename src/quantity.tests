@@ -152,3 +152,38 @@ test "a count has to be whole, not negative, and independent of the terms" {
   expect Quantity.random_sum(size, size) fails :shared_source("size")
   expect Quantity.random_sum(spike("jobs"), size).add(size) fails :shared_source("size")
 }
+
+// Lists the contributions to the variance, and then the joint one.
+fn parts(quantity: Quantity) -> Text {
+  split = quantity.breakdown()
+  "{split.inputs.map(part => "{part.source} {part.variance}").join(", ")}; {split.joint_variance}"
+}
+
+test "a sum's terms contribute their variances, largest first" {
+  total = input("c", 1, 4).sub(input("b", 1, 1).scaled(Fraction(3))).add(input("a", 1, 4))
+  expect parts(total) == "b 9, a 4, c 4; 0"
+  expect total.breakdown().inputs[0].share == Fraction(9, 17)
+}
+
+test "a product has a joint part, whatever the order of its factors" {
+  (a, b, c) = (input("a", 1, 1), input("b", 2, 3), input("c", 3, 5))
+  expect parts(a.mul(b).mul(c)) == "a 36, b 27, c 20; 77"
+  expect parts(c.mul(b).mul(a)) == "a 36, b 27, c 20; 77"
+  expect a.mul(b).mul(c).breakdown().joint_share == Fraction(77, 160)
+}
+
+test "a mixture's choice contributes the gap between its branches" {
+  base = input("base", 10, 4)
+  mixed = either("day", base, base.add(input("rush", 10, 6)))
+  expect parts(mixed) == "day 25, base 4, rush 3; 0"
+}
+
+test "a random sum's count and terms contribute separately" {
+  total = Quantity.random_sum(input("jobs", 20, 30, Range.count()), input("size", 5, 4))
+  expect parts(total) == "jobs 750, size 80; 0"
+}
+
+test "with no variance, every share is 0" {
+  split = spike("a").scaled(Fraction(0)).breakdown()
+  expect split.inputs.map(part => part.share) == [Fraction(0)] and split.joint_share == Fraction(0)
+}
