@@ -1,0 +1,57 @@
+import moments { Fraction, Quantity, Range }
+import ./model { Rows, Step, Steps, average, build }
+
+test "every combination has the moments and the limits of its outcomes" (
+  start: Rows,
+  steps: Steps,
+) {
+  both = build(start, steps)
+  expect both.quantity.moments.powers() == [
+    average(both.chances, x => x),
+    average(both.chances, x => x.mul(x)),
+    average(both.chances, x => x.mul(x).mul(x)),
+    average(both.chances, x => x.mul(x).mul(x).mul(x)),
+  ]
+
+  var values = both.chances.keys()
+  values.sort_with((a, b) => a.is_below(b))
+  range = both.quantity.range
+  expect range.low == values.first() and range.high == values.last()
+  expect not range.is_whole or values.all(value => value.is_whole())
+
+  // A result can be given again as an input.
+  expect Quantity.from_moments("again", both.quantity.moments, range).range == range
+}
+
+test "the contributions add up to the variance, and none is negative" (start: Rows, steps: Steps) {
+  quantity = build(start, steps).quantity
+  split = quantity.breakdown()
+  var total = split.joint_variance, shares = split.joint_share
+  for part in split.inputs {
+    expect not part.variance.is_negative()
+    total = total.add(part.variance)
+    shares = shares.add(part.share)
+  }
+
+  expect total == quantity.variance() and not split.joint_variance.is_negative()
+  expect shares == Fraction(if total.is_zero() { 0 } else { 1 })
+  expect split.joint_variance.is_zero() or steps.any(step => step is :mul(_))
+}
+
+test "in sums and products, an input contributes the variance that knowing it would remove" (
+  start: Rows,
+  all_steps: Steps,
+) {
+  steps = all_steps.filter(step => step is :add(_) | :sub(_) | :mul(_) | :scale_by_half_of(_))
+  both = build(start, steps)
+  mean = average(both.chances, x => x)
+  total_weight = start.sum(((_, weight)) => Int(weight))
+  var explained = Fraction(0)
+  for row in start {
+    mean_if_known = average(build([row], steps).chances, x => x)
+    explained = explained.add(mean_if_known.sub(mean).squared().mul(Fraction(row.1, total_weight)))
+  }
+
+  expect both.quantity.breakdown().inputs.first_where(part => part.source == "start")?.variance
+    == explained
+}
