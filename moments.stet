@@ -8,6 +8,7 @@ import ./src/problem
 import ./src/quantity
 import ./src/range
 import ./src/summary
+import ./src/tails
 
 // A random quantity, which is an input or a combination of inputs.
 pub type Quantity = quantity.Quantity
@@ -32,6 +33,12 @@ pub type Breakdown = breakdown.Breakdown
 
 // One input's part of a variance.
 pub type Contribution = breakdown.Contribution
+
+// A limit that a tail's chance is sure not to exceed.
+pub type Guarantee = tails.Guarantee
+
+// The inequality that a guarantee comes from.
+pub type Bound = tails.Bound
 
 // Why a description or a combination was refused.
 pub type Problem = problem.Problem

@@ -213,3 +213,10 @@ pub spec fn Fraction.is_sum(self, a: Fraction, b: Fraction) -> Bool {
 pub spec fn Fraction.is_at_most(self, other: Fraction) -> Bool {
   @top() * other.bottom() <= other.top() * @bottom()
 }
+
+internal proof fn order_is_transitive(a: Fraction, b: Fraction) {
+  require a.is_at_most(b)
+  claim every c: Fraction {
+    if b.is_at_most(c) { a.is_at_most(c) }
+  }
+}

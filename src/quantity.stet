@@ -7,6 +7,7 @@ import ./problem { Problem }
 import ./range { Range }
 import ./sources { Sources }
 import ./summary { Moments }
+import ./tails { Guarantee }
 
 // Every input has a name. Inputs with different names are taken to be independent, and inputs with
 // the same name to be one source.
@@ -61,6 +62,16 @@ pub fn Quantity.variance(self) -> Fraction {
 
 // What each input contributes to the variance.
 pub fn Quantity.breakdown(self) -> Breakdown { break_down(@variance(), @sources) }
+
+// A guaranteed limit on the chance that the quantity is `threshold` or more.
+pub fn Quantity.chance_at_least(self, threshold: Fraction) -> Guarantee {
+  tails.tightest(@moments, @range, threshold)
+}
+
+// A guaranteed limit on the chance that the quantity is `threshold` or less.
+pub fn Quantity.chance_at_most(self, threshold: Fraction) -> Guarantee {
+  tails.tightest(formulas.negated(@moments), @range.negated(), threshold.neg())
+}
 
 // Whether the input with this name went into the quantity.
 pub fn Quantity.depends_on(self, name: Str) -> Bool { @sources.has(name) }

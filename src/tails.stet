@@ -1,0 +1,97 @@
+// Guaranteed limits on the chance that a quantity is at or above a threshold. Each holds for every
+// quantity that has the given moments and stays in the given range.
+
+import ./fraction { Fraction, order_is_transitive }
+import ./range { Range }
+import ./summary { Moments, least_fourth }
+
+// If two bounds are equally tight, a guarantee names the earlier one.
+pub table Bound | title: Str {
+  trivial       | "no bound applies"
+  out_of_range  | "out of range"
+  markov        | "Markov's bound"
+  cantelli      | "Cantelli's bound"
+  four_moments  | "the four-moment bound"
+}
+
+// The real chance is never more than `at_most`, though it may be far less.
+pub data Guarantee { at_most: Fraction, bound: Bound }
+
+pub Guarantee is Shown {
+  // The percentage is rounded up, so that what's printed is still guaranteed.
+  fn text(self) -> Text {
+    "at most {@at_most.times(100).to_fixed(2, :ceiling)}% ({@bound.title})"
+  }
+}
+
+internal fn tightest(moments: Moments, range: Range, threshold: Fraction) -> Guarantee {
+  claim limit_by(result.bound, moments, range, threshold) == result.at_most
+  claim every bound: Bound {
+    if limit_by(bound, moments, range, threshold) is some(limit) {
+      result.at_most.is_at_most(limit)
+    }
+  }
+
+  var best = Guarantee { at_most: Fraction(1), bound: :trivial }
+  for at, bound in Bound.all {
+    invariant every earlier in Bound.all[..at] {
+      if limit_by(earlier, moments, range, threshold) is some(limit) {
+        best.at_most.is_at_most(limit)
+      }
+    }
+
+    if limit_by(bound, moments, range, threshold) is some(limit) and limit.is_below(best.at_most) {
+      proof order_is_transitive(limit, best.at_most)
+      best = Guarantee { at_most: limit, bound }
+    }
+  }
+
+  best
+}
+
+// Returns none if the bound doesn't apply.
+internal fn limit_by(
+  bound: Bound,
+  moments: Moments,
+  range: Range,
+  threshold: Fraction,
+) -> Fraction? {
+  match bound {
+    :trivial => Fraction(1)
+    :out_of_range => if (try range.high).is_below(threshold) { Fraction(0) } else { none }
+    :markov => markov(moments.mean, try range.low, threshold)
+    :cantelli => cantelli(moments.variance, threshold.sub(moments.mean))
+    :four_moments => four_moments(
+      moments.variance,
+      try moments.third,
+      try moments.fourth,
+      threshold.sub(moments.mean),
+    )
+  }
+}
+
+fn markov(mean: Fraction, low: Fraction, threshold: Fraction) -> Fraction? {
+  reach = threshold.sub(low)
+  if reach.is_positive() { mean.sub(low).div(reach) } else { none }
+}
+
+// `gap` is the threshold's distance above the mean. This is always tighter than Chebyshev's bound.
+fn cantelli(variance: Fraction, gap: Fraction) -> Fraction? {
+  if gap.is_positive() { variance.div(variance.add(gap.squared())) } else { none }
+}
+
+// The Chebyshev-Markov-Stieltjes bound. Where it applies, it's the best that four moments can give.
+//
+// With y as the distance from the mean, the polynomials 1, y and y² - (third / variance) y -
+// variance are orthogonal, and the averages of their squares are 1, the variance and `slack`. The
+// most chance that can sit at a point is 1 over the sum of each one's square there, divided by that
+// average. Past the last polynomial's larger root, that's the most for the whole tail too.
+fn four_moments(variance: Fraction, third: Fraction, fourth: Fraction, gap: Fraction) -> Fraction? {
+  if variance.is_zero() or not gap.is_positive() { return none }
+  height = gap.squared().sub(third.div(variance).mul(gap)).sub(variance)
+  if not height.is_positive() { return none }
+
+  // The slack is multiplied through, since it's 0 for a quantity with two outcomes.
+  slack = fourth.sub(least_fourth(variance, third))
+  slack.div(slack.mul(variance.add(gap.squared()).div(variance)).add(height.squared()))
+}

@@ -1,0 +1,76 @@
+import moments { Bound, Fraction, Guarantee, Moments, Quantity, Range }
+import ./model { Rows, Steps, average, build }
+
+fn limit(bound: Bound, top: Int, bottom: Int = 1) -> Guarantee {
+  Guarantee { at_most: Fraction(top, bottom), bound }
+}
+
+fn one_if(holds: Bool) -> Fraction {
+  Fraction(if holds { 1 } else { 0 })
+}
+
+test "the real chance of a tail is never above its guarantee" (
+  start: Rows,
+  steps: Steps,
+  pick: u16,
+) {
+  both = build(start, steps)
+  values = both.chances.keys()
+
+  // A bound comes closest to the real chance right at an outcome.
+  for nudge in [Fraction(-1, 3), Fraction(0), Fraction(1, 1000)] {
+    threshold = values[Int(pick) % values.size].add(nudge)
+    above = average(both.chances, x => one_if(not x.is_below(threshold)))
+    below = average(both.chances, x => one_if(not threshold.is_below(x)))
+    expect not both.quantity.chance_at_least(threshold).at_most.is_below(above)
+    expect not both.quantity.chance_at_most(threshold).at_most.is_below(below)
+  }
+}
+
+test "a further threshold never has a looser guarantee" (start: Rows, steps: Steps) {
+  quantity = build(start, steps).quantity
+  var last = Fraction(1)
+  for step in -4..40 {
+    next = quantity.chance_at_least(quantity.mean().add(Fraction(step * step.abs(), 8))).at_most
+    expect not last.is_below(next) and not next.is_negative()
+    last = next
+  }
+}
+
+test "the guarantee is exact at the highest of three outcomes" (rows: Rows) {
+  both = build(rows, [])
+  highest = both.quantity.range.high else panic("a table has limits")
+  expect both.quantity.chance_at_least(highest).at_most == both.chances.get(highest)
+}
+
+test "each bound is used where it's the tightest" {
+  // These are the moments of an exponential with a mean of 1.
+  moments = Moments(Fraction(1), Fraction(1), Fraction(2), Fraction(9))
+  wait = Quantity.from_moments("wait", moments, Range { low: Fraction(0), high: Fraction(50) })
+  expect wait.chance_at_least(Fraction(1)) == limit(:trivial, 1)
+  expect wait.chance_at_least(Fraction(3, 2)) == limit(:markov, 2, 3)
+  expect wait.chance_at_least(Fraction(3)) == limit(:cantelli, 1, 5)
+  expect wait.chance_at_least(Fraction(6)) == limit(:four_moments, 1, 75)
+  expect wait.chance_at_least(Fraction(51)) == limit(:out_of_range, 0)
+  expect wait.chance_at_most(Fraction(3, 4)) == limit(:cantelli, 16, 17)
+  expect wait.chance_at_most(Fraction(1, 2)) == limit(:four_moments, 64, 81)
+  expect wait.chance_at_most(Fraction(-1, 1000)) == limit(:out_of_range, 0)
+}
+
+test "a bound isn't used without what it needs" {
+  wait = Quantity.from_moments("wait", Moments(Fraction(1), Fraction(1), Fraction(2)))
+  expect wait.chance_at_least(Fraction(3, 2)) == limit(:cantelli, 4, 5)
+  expect wait.chance_at_least(Fraction(6)) == limit(:cantelli, 1, 26)
+}
+
+test "a quantity that doesn't vary reaches its mean, and nothing more" {
+  fixed = Quantity.from_moments("fixed", Moments(Fraction(2), Fraction(0)))
+  expect fixed.chance_at_least(Fraction(2)) == limit(:trivial, 1)
+  expect fixed.chance_at_most(Fraction(2)) == limit(:trivial, 1)
+  expect fixed.chance_at_least(Fraction(2001, 1000)) == limit(:cantelli, 0)
+}
+
+test "a printed guarantee is rounded up" {
+  expect "{limit(:markov, 1, 3)}" == "at most 33.34% (Markov's bound)"
+  expect "{limit(:cantelli, 1, 1_000_000)}" == "at most 0.01% (Cantelli's bound)"
+}
