@@ -1,0 +1,44 @@
+test "normal scores match the published ones" {
+  expect normal_score(0.5).is_near(0.0, 1e-12)
+  expect normal_score(0.025).is_near(1.959963984540054, 1e-12)
+  expect normal_score(1e-9).is_near(5.997807015007687, 1e-12)
+}
+
+test "a gamma curve with a skewness of 2 is an exponential" {
+  tail = each(0.5, 0.2, 0.01, 1e-12, 1e-200)
+  expect gamma_score(tail, 2.0).is_near(-tail.ln() - 1.0, 1e-9)
+  expect gamma_score(tail, -2.0).is_near(1.0 + (-tail).log1p(), 1e-9)
+}
+
+// A chi-square curve is a gamma, whose mean is its degrees of freedom.
+fn chi_square(tail: F64, degrees: F64) -> F64 {
+  degrees + (2.0 * degrees).sqrt() * gamma_score(tail, (8.0 / degrees).sqrt())
+}
+
+test "gamma scores match the published chi-square ones" {
+  expect chi_square(0.5, 1.0).is_near(0.455, 0.001)
+  expect chi_square(0.05, 1.0).is_near(3.841, 0.001)
+  expect chi_square(0.01, 10.0).is_near(23.209, 0.001)
+  expect chi_square(0.05, 100.0).is_near(124.342, 0.001)
+}
+
+test "the two ways to find a gamma score agree where they meet" {
+  tail = each(0.5, 0.48, 0.1, 0.001)
+  skewness = each(slight_skewness, -slight_skewness)
+  expect gamma_score(tail, skewness).is_near(gamma_score(tail, skewness * 0.999999), 0.001)
+}
+
+test "Cornish and Fisher's correction is used only where it's sound" {
+  expect suits_cornish_fisher(0.0, 1.2) and suits_cornish_fisher(-1.0, 2.0)
+  expect not suits_cornish_fisher(0.0, -1.2) and not suits_cornish_fisher(1.0, 1.5)
+  expect not suits_cornish_fisher(0.0, 7.0)
+}
+
+test "Cornish and Fisher's correction matches its usual form" {
+  (z, skewness, excess) = (normal_score(0.01), 0.5, 1.0)
+  usual = z
+    + skewness * (z * z - 1.0) / 6.0
+    + excess * (z * z * z - 3.0 * z) / 24.0
+    - skewness * skewness * (2.0 * z * z * z - 5.0 * z) / 36.0
+  expect cornish_fisher_score(0.01, skewness, excess).is_near(usual, 1e-12)
+}
