@@ -4,6 +4,7 @@ pub module
 
 import ./src/breakdown
 import ./src/fraction
+import ./src/percentiles
 import ./src/problem
 import ./src/quantity
 import ./src/range
@@ -39,6 +40,12 @@ pub type Guarantee = tails.Guarantee
 
 // The inequality that a guarantee comes from.
 pub type Bound = tails.Bound
+
+// An approximate percentile, which is no guarantee.
+pub type Estimate = percentiles.Estimate
+
+// The curve that an estimate was read from.
+pub type Method = percentiles.Method
 
 // Why a description or a combination was refused.
 pub type Problem = problem.Problem

@@ -15,6 +15,7 @@ const normal_reach = 40.0
 const most_excess_kurtosis = 3.0
 
 internal fn normal_score(tail: F64) -> F64 {
+  if tail == 0.5 { return 0.0 }  // A search would end a rounding error away.
   last_where(-normal_reach, normal_reach, score => (score / 2.0.sqrt()).erfc() / 2.0 >= tail)
 }
 

@@ -11,6 +11,8 @@ pub type Problem =
   | wrong_total_chance(Fraction)
   | not_a_count
   | shared_source(Text)
+  | chance_out_of_range
+  | too_large_for_float
 
 pub Problem is Shown {
   fn text(self) -> Text {
@@ -23,6 +25,10 @@ pub Problem is Shown {
       :wrong_total_chance(total) => "the chances add up to {total}, and not to 1"
       :not_a_count => "a number of terms has to be known to be whole, and not negative"
       :shared_source(name) => "both values depend on \"{name}\", so they aren't independent"
+      :chance_out_of_range =>
+        "a percentile's chance has to be between 0 and 1, by a margin that a float can hold"
+      :too_large_for_float =>
+        "the quantity is too large or too skewed to estimate in floating point"
     }
   }
 }

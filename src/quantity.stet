@@ -3,6 +3,7 @@
 import ./breakdown { Breakdown, break_down }
 import ./formulas
 import ./fraction { Fraction }
+import ./percentiles { Estimate }
 import ./problem { Problem }
 import ./range { Range }
 import ./sources { Sources }
@@ -70,7 +71,13 @@ pub fn Quantity.chance_at_least(self, threshold: Fraction) -> Guarantee {
 
 // A guaranteed limit on the chance that the quantity is `threshold` or less.
 pub fn Quantity.chance_at_most(self, threshold: Fraction) -> Guarantee {
-  tails.tightest(formulas.negated(@moments), @range.negated(), threshold.neg())
+  tails.tightest_below(@moments, @range, threshold)
+}
+
+// Estimates the value that the quantity stays at or below with this chance, such as 95/100. It's no
+// guarantee, and can be far off for a quantity with few outcomes or several peaks.
+pub fn Quantity.approximate_percentile(self, chance: Fraction) -> Estimate fails Problem {
+  percentiles.estimate(@moments, @range, chance)
 }
 
 // Whether the input with this name went into the quantity.

@@ -1,6 +1,7 @@
 // Guaranteed limits on the chance that a quantity is at or above a threshold. Each holds for every
 // quantity that has the given moments and stays in the given range.
 
+import ./formulas
 import ./fraction { Fraction, order_is_transitive }
 import ./range { Range }
 import ./summary { Moments, least_fourth }
@@ -47,6 +48,11 @@ internal fn tightest(moments: Moments, range: Range, threshold: Fraction) -> Gua
   }
 
   best
+}
+
+// The chance at or below a threshold is an upper tail of the mirror image.
+internal fn tightest_below(moments: Moments, range: Range, threshold: Fraction) -> Guarantee {
+  tightest(formulas.negated(moments), range.negated(), threshold.neg())
 }
 
 // Returns none if the bound doesn't apply.

@@ -1,0 +1,85 @@
+import moments { Estimate, Fraction, Moments, Quantity, Range }
+import ./model { Rows, Steps, build }
+
+fn shaped(skewness: Fraction?, kurtosis: Fraction?, range: Range = Range {}) -> Quantity {
+  Quantity.from_moments(
+    "x",
+    Moments.from_shape(Fraction(10), Fraction(10), skewness, kurtosis),
+    range,
+  )
+}
+
+fn percentile(quantity: Quantity, percent: Int) -> Estimate {
+  quantity.approximate_percentile(Fraction(percent, 100))
+}
+
+fn exact(value: F64) -> Fraction {
+  Fraction.from_float(value) else panic("an estimate is finite")
+}
+
+test "an estimate says which curve it came from" {
+  expect "{percentile(shaped(none, none), 95)}" == "about 26.45 (normal approximation)"
+  expect "{percentile(shaped(Fraction(0), Fraction(3)), 5)}"
+    == "about -6.449 (normal approximation)"
+  expect "{percentile(shaped(Fraction(2), Fraction(9)), 99)}"
+    == "about 46.05 (shifted gamma approximation)"
+  expect "{percentile(shaped(Fraction(2), none), 10)}"
+    == "about 1.054 (shifted gamma approximation)"
+  expect "{percentile(shaped(Fraction(0), Fraction(4)), 99)}"
+    == "about 35.6 (Cornish-Fisher approximation)"
+}
+
+test "a printed estimate keeps its whole part, and shows no rounding error" {
+  large = Quantity.from_moments("x", Moments(Fraction(1_000_000), Fraction(100)))
+  expect "{percentile(large, 95)}" == "about 1000016 (normal approximation)"
+  centered = Quantity.from_moments("x", Moments(Fraction(0), Fraction(100)))
+  expect "{percentile(centered, 50)}" == "about 0 (normal approximation)"
+}
+
+test "an estimate that's ruled out is adjusted, and says so" {
+  low = percentile(shaped(none, none, Range.non_negative()), 5)
+  expect "{low}" == "about 0 (normal approximation, adjusted to the guarantees)"
+}
+
+test "estimates rise with the chance, and never contradict a guarantee" (
+  start: Rows,
+  steps: Steps,
+) {
+  quantity = build(start, steps).quantity
+  var last = -F64.infinity()
+  for percent in [1, 30, 50, 90, 99] {
+    value = percentile(quantity, percent).value
+    expect value >= last
+    last = value
+    expect not quantity.chance_at_most(exact(value)).at_most.is_below(Fraction(percent, 100))
+    expect not quantity.chance_at_least(exact(value)).at_most.is_below(Fraction(100 - percent, 100))
+  }
+}
+
+test "a low percentile mirrors a high one" {
+  quantity = shaped(Fraction(1), Fraction(each(4, 5)))
+  expect percentile(quantity, 5).value == -percentile(quantity.neg(), 95).value
+}
+
+test "a Poisson count's estimates are within one of its real percentiles" {
+  jobs = Quantity.poisson("jobs", Fraction(20))
+  (percent, real) = each((1, 10.0), (5, 13.0), (50, 20.0), (95, 28.0), (99, 31.0))
+  expect percentile(jobs, percent).value.is_near(real, 1.0)
+}
+
+test "every percentile of a constant is the nearest float" {
+  third = percentile(Quantity.constant(Fraction(1, 3)), each(1, 50, 99))
+  expect third == Estimate { value: 1.0 / 3.0, method: :normal, is_adjusted: false }
+}
+
+test "an extreme skew still gives an estimate in the range" {
+  rare = Quantity.poisson("rare", exact(each(1e-3, 1e-20, 1e-300)))
+  expect 0.0 <= percentile(rare, each(1, 50, 99)).value <= 0.1
+}
+
+test "what can't be estimated is refused" {
+  quantity = shaped(none, none)
+  expect percentile(quantity, each(-1, 0, 100, 9500)) fails :chance_out_of_range
+  expect quantity.approximate_percentile(exact(1e-200).squared()) fails :chance_out_of_range
+  expect percentile(quantity.scaled(exact(each(1e307, 1e308))), 99) fails :too_large_for_float
+}
