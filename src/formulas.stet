@@ -29,7 +29,7 @@ internal fn negated(moments: Moments) -> Moments {
 
 // Each power of a product averages to the product of the two averages.
 internal fn product(a: Moments, b: Moments) -> Moments {
-  claim result.mean.is_ratio(a.mean.top() * b.mean.top(), a.mean.bottom() * b.mean.bottom())
+  claim result.mean.is_product(a.mean, b.mean)
 
   mean = a.mean.mul(b.mean)
   variance = a.variance.mul(b.mean.squared().add(b.variance)).add(b.variance.mul(a.mean.squared()))

@@ -57,16 +57,13 @@ pub fn Fraction.neg(self) -> Fraction {
 }
 
 pub fn Fraction.sub(self, other: Fraction) -> Fraction {
-  claim result.is_ratio(
-    @top() * other.bottom() - other.top() * @bottom(),
-    @bottom() * other.bottom(),
-  )
+  claim result.is_difference(self, other)
 
   @add(other.neg())
 }
 
 pub fn Fraction.mul(self, other: Fraction) -> Fraction {
-  claim result.is_ratio(@top() * other.top(), @bottom() * other.bottom())
+  claim result.is_product(self, other)
   claim if @top() >= 0 and other.top() >= 0 { result.top() >= 0 }
 
   Fraction.of_integers(@numerator.mul(other.numerator), @denominator.mul(other.denominator))
@@ -74,7 +71,7 @@ pub fn Fraction.mul(self, other: Fraction) -> Fraction {
 
 pub fn Fraction.div(self, divisor: Fraction) -> Fraction {
   require not divisor.is_zero()
-  claim result.is_ratio(@top() * divisor.bottom(), @bottom() * divisor.top())
+  claim result.is_quotient(self, divisor)
 
   Fraction.of_integers(@numerator.mul(divisor.denominator), @denominator.mul(divisor.numerator))
 }
@@ -82,7 +79,7 @@ pub fn Fraction.div(self, divisor: Fraction) -> Fraction {
 pub fn Fraction.times(self, factor: Int) -> Fraction { @mul(Fraction(factor)) }
 
 pub fn Fraction.squared(self) -> Fraction {
-  claim result.top() == @top() * @top() and result.bottom() == @bottom() * @bottom()
+  claim result.is_product(self, self)
   claim result.top() >= 0
 
   Fraction { numerator: @numerator.mul(@numerator), denominator: @denominator.mul(@denominator) }
@@ -208,6 +205,18 @@ pub spec fn Fraction.is_ratio(self, top: Int, bottom: Int) -> Bool {
 
 pub spec fn Fraction.is_sum(self, a: Fraction, b: Fraction) -> Bool {
   @is_ratio(a.top() * b.bottom() + b.top() * a.bottom(), a.bottom() * b.bottom())
+}
+
+pub spec fn Fraction.is_difference(self, a: Fraction, b: Fraction) -> Bool {
+  @is_ratio(a.top() * b.bottom() - b.top() * a.bottom(), a.bottom() * b.bottom())
+}
+
+pub spec fn Fraction.is_product(self, a: Fraction, b: Fraction) -> Bool {
+  @is_ratio(a.top() * b.top(), a.bottom() * b.bottom())
+}
+
+pub spec fn Fraction.is_quotient(self, a: Fraction, b: Fraction) -> Bool {
+  @is_ratio(a.top() * b.bottom(), a.bottom() * b.top())
 }
 
 pub spec fn Fraction.is_at_most(self, other: Fraction) -> Bool {

@@ -1,8 +1,15 @@
 // Guaranteed limits on the chance that a quantity is at or above a threshold. Each holds for every
 // quantity that has the given moments and stays in the given range.
 
+part proofs/bounds
+
 import ./formulas
 import ./fraction { Fraction, order_is_transitive }
+import ./proofs/ratios {
+  is_over, ratio_covers, ratio_difference, ratio_product, ratio_quotient, ratio_sign, ratio_sum,
+  same_ratio,
+}
+import ./proofs/tables { Row }
 import ./range { Range }
 import ./summary { Moments, least_fourth }
 
@@ -94,10 +101,16 @@ fn cantelli(variance: Fraction, gap: Fraction) -> Fraction? {
 // average. Past the last polynomial's larger root, that's the most for the whole tail too.
 fn four_moments(variance: Fraction, third: Fraction, fourth: Fraction, gap: Fraction) -> Fraction? {
   if variance.is_zero() or not gap.is_positive() { return none }
-  height = gap.squared().sub(third.div(variance).mul(gap)).sub(variance)
+  height = height_at(variance, third, gap)
   if not height.is_positive() { return none }
+  most_chance(variance, gap, height, fourth.sub(least_fourth(variance, third)))
+}
 
-  // The slack is multiplied through, since it's 0 for a quantity with two outcomes.
-  slack = fourth.sub(least_fourth(variance, third))
+fn height_at(variance: Fraction, third: Fraction, gap: Fraction) -> Fraction {
+  gap.squared().sub(third.div(variance).mul(gap)).sub(variance)
+}
+
+// The slack is multiplied through, since it's 0 for a quantity with two outcomes.
+fn most_chance(variance: Fraction, gap: Fraction, height: Fraction, slack: Fraction) -> Fraction {
   slack.div(slack.mul(variance.add(gap.squared()).div(variance)).add(height.squared()))
 }

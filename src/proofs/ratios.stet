@@ -1,0 +1,130 @@
+// What Fraction's arithmetic does to ratios that needn't be in their lowest terms.
+
+import ../fraction { Fraction }
+
+pub spec fn is_over(a: Fraction, top: Int, bottom: Int) -> Bool {
+  opaque
+  bottom > 0 and a.is_ratio(top, bottom)
+}
+
+pub proof fn same_ratio(a: Fraction, top: Int, bottom: Int, new_top: Int, new_bottom: Int) {
+  require is_over(a, top, bottom), new_bottom > 0, top * new_bottom == new_top * bottom
+  claim is_over(a, new_top, new_bottom)
+}
+
+pub proof fn ratio_sign(a: Fraction, top: Int, bottom: Int) {
+  require is_over(a, top, bottom)
+  claim (a.top() > 0) == (top > 0) and (a.top() == 0) == (top == 0) and bottom > 0
+}
+
+proof fn through(r: Int, rb: Int, middle: Int, middle_bottom: Int, top: Int, bottom: Int) {
+  require middle_bottom > 0,
+    r * middle_bottom == middle * rb,
+    middle * bottom == top * middle_bottom
+  claim r * bottom == top * rb
+
+  prove (r * bottom - top * rb) * middle_bottom == 0
+}
+
+pub proof fn ratio_sum(
+  sum: Fraction,
+  a: Fraction,
+  b: Fraction,
+  a_top: Int,
+  b_top: Int,
+  bottom: Int,
+) {
+  require sum.is_sum(a, b), is_over(a, a_top, bottom), is_over(b, b_top, bottom)
+  claim is_over(sum, a_top + b_top, bottom)
+
+  through(
+    sum.top(),
+    sum.bottom(),
+    a.top() * b.bottom() + b.top() * a.bottom(),
+    a.bottom() * b.bottom(),
+    a_top + b_top,
+    bottom,
+  )
+}
+
+pub proof fn ratio_difference(
+  difference: Fraction,
+  a: Fraction,
+  b: Fraction,
+  a_top: Int,
+  b_top: Int,
+  bottom: Int,
+) {
+  require difference.is_difference(a, b), is_over(a, a_top, bottom), is_over(b, b_top, bottom)
+  claim is_over(difference, a_top - b_top, bottom)
+
+  through(
+    difference.top(),
+    difference.bottom(),
+    a.top() * b.bottom() - b.top() * a.bottom(),
+    a.bottom() * b.bottom(),
+    a_top - b_top,
+    bottom,
+  )
+}
+
+pub proof fn ratio_product(
+  product: Fraction,
+  a: Fraction,
+  a_top: Int,
+  a_bottom: Int,
+  b: Fraction,
+  b_top: Int,
+  b_bottom: Int,
+) {
+  require product.is_product(a, b), is_over(a, a_top, a_bottom), is_over(b, b_top, b_bottom)
+  claim is_over(product, a_top * b_top, a_bottom * b_bottom)
+
+  through(
+    product.top(),
+    product.bottom(),
+    a.top() * b.top(),
+    a.bottom() * b.bottom(),
+    a_top * b_top,
+    a_bottom * b_bottom,
+  )
+}
+
+pub proof fn ratio_quotient(
+  quotient: Fraction,
+  a: Fraction,
+  a_top: Int,
+  a_bottom: Int,
+  b: Fraction,
+  b_top: Int,
+  b_bottom: Int,
+) {
+  require quotient.is_quotient(a, b),
+    is_over(a, a_top, a_bottom),
+    is_over(b, b_top, b_bottom),
+    b_top > 0
+  claim is_over(quotient, a_top * b_bottom, a_bottom * b_top)
+
+  ratio_sign(b, b_top, b_bottom)
+  through(
+    quotient.top(),
+    quotient.bottom(),
+    a.top() * b.bottom(),
+    a.bottom() * b.top(),
+    a_top * b_bottom,
+    a_bottom * b_top,
+  )
+}
+
+pub proof fn ratio_covers(a: Fraction, top: Int, bottom: Int, part: Int, whole: Int) {
+  require is_over(a, top, bottom), part * bottom <= top * whole
+  claim part * a.bottom() <= a.top() * whole
+}
+
+pub proof fn ratio_order(a: Fraction, b: Fraction, a_top: Int, b_top: Int, bottom: Int) {
+  require is_over(a, a_top, bottom), is_over(b, b_top, bottom), not b.is_at_most(a)
+  claim a_top < b_top
+
+  prove (b.top() * a.bottom() - a.top() * b.bottom()) * bottom
+    == (b_top - a_top) * a.bottom() * b.bottom()
+}
