@@ -20,13 +20,6 @@ fn fourth_of_sum(a: Moments, b: Moments) -> Fraction? {
   (try a.fourth).add(try b.fourth).add(a.variance.mul(b.variance).times(6))
 }
 
-internal fn negated(moments: Moments) -> Moments {
-  claim result.variance == moments.variance
-  claim result.mean.top() == -moments.mean.top() and result.mean.bottom() == moments.mean.bottom()
-
-  assemble(moments.mean.neg(), moments.variance, moments.third?.neg(), moments.fourth)
-}
-
 // Each power of a product averages to the product of the two averages.
 internal fn product(a: Moments, b: Moments) -> Moments {
   claim result.mean.is_product(a.mean, b.mean)

@@ -66,11 +66,16 @@ pub fn Quantity.breakdown(self) -> Breakdown { break_down(@variance(), @sources)
 
 // A guaranteed limit on the chance that the quantity is `threshold` or more.
 pub fn Quantity.chance_at_least(self, threshold: Fraction) -> Guarantee {
+  // This ties the method to what's proved of `tightest`.
+  claim result == tails.tightest(@moments, @range, threshold)
+
   tails.tightest(@moments, @range, threshold)
 }
 
 // A guaranteed limit on the chance that the quantity is `threshold` or less.
 pub fn Quantity.chance_at_most(self, threshold: Fraction) -> Guarantee {
+  claim result == tails.tightest_below(@moments, @range, threshold)
+
   tails.tightest_below(@moments, @range, threshold)
 }
 
@@ -109,7 +114,7 @@ pub fn Quantity.sub(take self, other: Quantity) -> Quantity fails Problem {
 pub fn Quantity.neg(self) -> Quantity {
   claim every name: Text { result.depends_on(name) == @depends_on(name) }
 
-  Quantity { moments: formulas.negated(@moments), range: @range.negated(), sources: @sources }
+  Quantity { moments: @moments.negated(), range: @range.negated(), sources: @sources }
 }
 
 // The product of two independent quantities.

@@ -90,6 +90,10 @@ internal fn assemble(
   Moments { mean, variance, third, fourth }
 }
 
+internal fn Moments.negated(self) -> Moments {
+  Moments { ..self, mean: @mean.neg(), third: @third?.neg() }
+}
+
 // Returns the averages of X and X², and of X³ and X⁴ if those are known.
 pub fn Moments.powers(self) -> List<Fraction> { copy @about(Fraction(0))[1..] }
 

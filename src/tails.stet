@@ -3,7 +3,6 @@
 
 part proofs/bounds
 
-import ./formulas
 import ./fraction { Fraction, order_is_transitive }
 import ./proofs/ratios {
   is_over, ratio_covers, ratio_difference, ratio_product, ratio_quotient, ratio_sign, ratio_sum,
@@ -59,7 +58,7 @@ internal fn tightest(moments: Moments, range: Range, threshold: Fraction) -> Gua
 
 // The chance at or below a threshold is an upper tail of the mirror image.
 internal fn tightest_below(moments: Moments, range: Range, threshold: Fraction) -> Guarantee {
-  tightest(formulas.negated(moments), range.negated(), threshold.neg())
+  tightest(moments.negated(), range.negated(), threshold.neg())
 }
 
 // Returns none if the bound doesn't apply.

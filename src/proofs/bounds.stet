@@ -275,3 +275,40 @@ pub proof fn guarantee_is_sound(
   guarantee = tightest(moments, range, threshold)
   bound_is_sound(table, guarantee.bound, moments, range, threshold, gap, guarantee.at_most)
 }
+
+spec fn Table.mirrored(self) -> Table {
+  Table {
+    ..self,
+    rows: tables.mirrored(@rows),
+    mean: -@mean,
+    third: -@third,
+    low: -@high,
+    high: -@low,
+  }
+}
+
+proof fn mirror_fits(table: Table, moments: Moments, range: Range) {
+  require table.fits(moments, range), moments.negated() returns _, range.negated() returns _
+  claim table.mirrored().fits(moments.negated(), range.negated())
+
+  tables.mirrored_sums(table.rows, 0)
+}
+
+// The same holds for the chance at or below a threshold.
+pub proof fn lower_guarantee_is_sound(
+  table: Table,
+  moments: Moments,
+  range: Range,
+  threshold: Fraction,
+  gap: Int,
+) {
+  require table.fits(moments, range), is_over(threshold, table.mean + gap, table.scale)
+  require tightest_below(moments, range, threshold) returns _
+
+  spec limit = tightest_below(moments, range, threshold).at_most
+  claim tables.lower_tail(table.rows, gap) * limit.bottom() <= limit.top() * tables.sum0(table.rows)
+
+  tables.mirrored_sums(table.rows, gap)
+  mirror_fits(table, moments, range)
+  guarantee_is_sound(table.mirrored(), moments.negated(), range.negated(), threshold.neg(), -gap)
+}

@@ -170,3 +170,21 @@ pub proof fn four_moments_hold(
   kernel_squares(rows, v, t, f, slack, height, gap)
   cancel(tail(rows, gap), sum0(rows) * slack * v, least)
 }
+
+// The weight of the outcomes that are at most `gap` above the mean.
+pub spec fn lower_tail(rows: [Row], gap: Int) -> Int {
+  rows.sum(row => if row.distance <= gap { row.weight } else { 0 })
+}
+
+pub spec fn mirrored(rows: [Row]) -> [Row] {
+  rows.map(row => Row { ..row, distance: -row.distance })
+}
+
+pub proof fn mirrored_sums(rows: [Row], gap: Int) {
+  claim tail(mirrored(rows), -gap) == lower_tail(rows, gap)
+  claim sum0(mirrored(rows)) == sum0(rows)
+  claim sum1(mirrored(rows)) == -sum1(rows)
+  claim sum2(mirrored(rows)) == sum2(rows)
+  claim sum3(mirrored(rows)) == -sum3(rows)
+  claim sum4(mirrored(rows)) == sum4(rows)
+}
