@@ -53,7 +53,7 @@ pub fn Fraction.add(self, other: Fraction) -> Fraction {
 pub fn Fraction.neg(self) -> Fraction {
   claim result.top() == -@top() and result.bottom() == @bottom()
 
-  Fraction { numerator: @numerator.neg(), denominator: @denominator }
+  Fraction { numerator: @numerator.neg(), denominator: copy @denominator }
 }
 
 pub fn Fraction.sub(self, other: Fraction) -> Fraction {

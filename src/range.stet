@@ -117,7 +117,7 @@ fn grows_without_limit(open: Range, other: Range) -> Bool {
     or (open.low is none and (other.low?.is_negative() else true))
 }
 
-fn Range.limits(self) -> List<Fraction> { [@low, @high].filter_map(limit => limit) }
+fn Range.limits(self) -> List<Fraction> { [copy @low, copy @high].filter_map(limit => limit) }
 
 // Returns the smallest range that holds both.
 internal fn Range.union(self, other: Range) -> Range {
