@@ -142,6 +142,9 @@ pub Fraction is Shown, FromText {
   }
 
   fn read(text: Str) -> Fraction? { Fraction.parse(text) }
+
+  // A long product's moments can have more digits than text from outside may.
+  fn read_saved(text: Str) -> Fraction? { Fraction.parse(text, text.size) }
 }
 
 // Reads "3", "-1/4" or "0.35", exactly. Returns none for anything else, or for a number with more

@@ -68,3 +68,9 @@ test "a float's value is exact" {
   expect Fraction.from_float(0.1) == Fraction(3602879701896397, 1 << 55)
   expect Fraction.from_float(F64.from_bits(1))?.to_float() == F64.from_bits(1)
 }
+
+test "a saved fraction reads back, however long it is" {
+  text = "1/1{"0".repeat(6000)}"
+  expect Fraction.parse(text) is none
+  expect Fraction.read_saved(text) is some(saved) and "{saved}" == text
+}
