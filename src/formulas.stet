@@ -45,8 +45,6 @@ internal fn mixture(components: [Component]) -> Moments {
 
   var variance = Fraction(0), third: Fraction? = Fraction(0), fourth: Fraction? = Fraction(0)
   for Component { chance, moments } in components {
-    invariant variance.top() >= 0
-
     variance = variance.add(chance.mul(moments.variance.add(moments.mean.sub(mean).squared())))
     averages = moments.about(mean)
     third = add_weighted(third, chance, averages.get(3))

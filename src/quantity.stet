@@ -201,11 +201,7 @@ fn sources_of(branches: [Branch]) -> Sources {
   claim every name: Text { result.has(name) == any_depends_on(branches, name) }
 
   var sources = Sources.empty()
-  for at, branch in branches {
-    invariant every name: Text { sources.has(name) == any_depends_on(branches[..at], name) }
-
-    sources.add_all(branch.quantity.sources, branch.chance)
-  }
+  for branch in branches { sources.add_all(branch.quantity.sources, branch.chance) }
 
   sources
 }

@@ -61,11 +61,9 @@ proof fn cantelli_value(
 
   ratio_sign(gap, d, s)
   square = gap.squared()
-  ratio_product(square, gap, d, s, gap, d, s)
   total = variance.add(square)
   ratio_sum(total, variance, square, v, d * d, s * s)
   ratio_quotient(limit, variance, v, s * s, total, v + d * d, s * s)
-  same_ratio(limit, v * s * s, s * s * (v + d * d), v, v + d * d)
 }
 
 proof fn markov_value(
@@ -88,7 +86,6 @@ proof fn markov_value(
   room = mean.sub(low)
   ratio_difference(room, mean, low, m, m + l, s)
   ratio_quotient(limit, room, -l, s, reach, d - l, s)
-  same_ratio(limit, -l * s, s * (d - l), -l, d - l)
 }
 
 proof fn height_value(
@@ -105,16 +102,13 @@ proof fn height_value(
   claim is_over(height_at(variance, third, gap), tables.height_at(v, t, d), v * s * s)
 
   square = gap.squared()
-  ratio_product(square, gap, d, s, gap, d, s)
   same_ratio(square, d * d, s * s, v * d * d, v * s * s)
   slope = third.div(variance)
   ratio_quotient(slope, third, t, s * s * s, variance, v, s * s)
   same_ratio(slope, t * s * s, s * s * s * v, t, v * s)
   lean = slope.mul(gap)
-  ratio_product(lean, slope, t, v * s, gap, d, s)
   rest = square.sub(lean)
   ratio_difference(rest, square, lean, v * d * d, t * d, v * s * s)
-  same_ratio(variance, v, s * s, v * v, v * s * s)
   ratio_difference(rest.sub(variance), rest, variance, v * d * d - t * d, v * v, v * s * s)
 }
 
@@ -131,7 +125,6 @@ proof fn least_fourth_value(variance: Fraction, third: Fraction, v: Int, t: Int,
   ratio_product(skew, third, t, s * s * s, third, t, s * s * s)
   extra = skew.div(variance)
   ratio_quotient(extra, skew, t * t, unit * s * s, variance, v, s * s)
-  same_ratio(extra, t * t * s * s, unit * s * s * v, t * t, v * unit)
   ratio_sum(square.add(extra), square, extra, v * v * v, t * t, v * unit)
 }
 
@@ -153,14 +146,12 @@ proof fn most_chance_value(
 
   unit = v * s * s * s * s
   least = k * (v + d * d) + h * h
-  prove least > 0
   square = gap.squared()
   ratio_product(square, gap, d, s, gap, d, s)
   total = variance.add(square)
   ratio_sum(total, variance, square, v, d * d, s * s)
   spread = total.div(variance)
   ratio_quotient(spread, total, v + d * d, s * s, variance, v, s * s)
-  same_ratio(spread, (v + d * d) * s * s, s * s * v, v + d * d, v)
   first = slack.mul(spread)
   ratio_product(first, slack, k, unit, spread, v + d * d, v)
   second = height.squared()
@@ -195,7 +186,6 @@ proof fn four_moments_is_sound(
 
   (v, t, f) = (table.variance, table.third, table.fourth)
   (h, k) = (tables.height_at(v, t, d), tables.slack_of(v, t, f))
-  ratio_sign(variance, v, s * s)
   ratio_sign(gap, d, s)
   height = height_at(variance, third, gap)
   height_value(variance, third, gap, v, t, d, s)

@@ -22,8 +22,6 @@ proof fn through(r: Int, rb: Int, middle: Int, middle_bottom: Int, top: Int, bot
     r * middle_bottom == middle * rb,
     middle * bottom == top * middle_bottom
   claim r * bottom == top * rb
-
-  prove (r * bottom - top * rb) * middle_bottom == 0
 }
 
 pub proof fn ratio_sum(
@@ -79,15 +77,6 @@ pub proof fn ratio_product(
 ) {
   require product.is_product(a, b), is_over(a, a_top, a_bottom), is_over(b, b_top, b_bottom)
   claim is_over(product, a_top * b_top, a_bottom * b_bottom)
-
-  through(
-    product.top(),
-    product.bottom(),
-    a.top() * b.top(),
-    a.bottom() * b.bottom(),
-    a_top * b_top,
-    a_bottom * b_bottom,
-  )
 }
 
 pub proof fn ratio_quotient(
@@ -104,16 +93,6 @@ pub proof fn ratio_quotient(
     is_over(b, b_top, b_bottom),
     b_top > 0
   claim is_over(quotient, a_top * b_bottom, a_bottom * b_top)
-
-  ratio_sign(b, b_top, b_bottom)
-  through(
-    quotient.top(),
-    quotient.bottom(),
-    a.top() * b.bottom(),
-    a.bottom() * b.top(),
-    a_top * b_bottom,
-    a_bottom * b_top,
-  )
 }
 
 pub proof fn ratio_covers(a: Fraction, top: Int, bottom: Int, part: Int, whole: Int) {

@@ -68,7 +68,6 @@ proof fn squares_cover_tail(rows: [Row], a: Int, b: Int, c: Int, gap: Int, least
   squares_cover_tail(earlier, a, b, c, gap, least)
   height = quadratic(a, b, c, row.distance)
   squares_grow(rows, a, b, c)
-  prove row.weight * square(height) >= 0
   prove if row.distance >= gap { row.weight * square(height) >= row.weight * square(least) }
 }
 
@@ -114,6 +113,7 @@ proof fn height_rises(v: Int, t: Int, gap: Int, y: Int) {
   require v > 0, 0 < gap <= y, height_at(v, t, gap) > 0
   claim height_at(v, t, y) >= height_at(v, t, gap)
 
+  // The difference of the two heights factors into these, and neither is negative.
   prove v * gap > t
   prove (y - gap) * (v * y + v * gap - t) >= 0
 }
@@ -127,8 +127,6 @@ proof fn kernel_rises(v: Int, t: Int, slack: Int, height: Int, gap: Int, y: Int)
 
   if y < gap { return }
   height_rises(v, t, gap, y)
-  prove height * height_at(v, t, y) >= height * height
-  prove slack * gap * y >= slack * gap * gap
 }
 
 proof fn kernel_squares(rows: [Row], v: Int, t: Int, f: Int, slack: Int, height: Int, gap: Int) {
@@ -159,7 +157,6 @@ pub proof fn four_moments_hold(
 
   a = slack * v - height * v * v
   b = slack * gap - height * t
-  prove least > 0
   prove every row in rows {
     if row.distance >= gap { quadratic(a, b, height * v, row.distance) >= least }
   } by {
