@@ -187,3 +187,40 @@ test "with no variance, every share is 0" {
   split = spike("a").scaled(Fraction(0)).breakdown()
   expect split.inputs.map(part => part.share) == [Fraction(0)] and split.joint_share == Fraction(0)
 }
+
+test "a mixture is open at an end if any branch is" {
+  coin = from_percents("coin", [(0, 50), (1, 50)])
+  jobs = Quantity.poisson("jobs", Fraction(3))
+  (a, b) = if each(true, false) { (coin, jobs) } else { (jobs, coin) }
+  expect either("day", a, b).range == Range.count()
+  expect either("day", a.neg(), b.neg()).range == Range { high: Fraction(0), is_whole: true }
+
+  // The real chance is 0.4004.
+  expect Fraction(2, 5).is_below(either("day", a, b).chance_at_least(Fraction(2)).at_most)
+  expect Fraction(2, 5)
+    .is_below(either("day", a.neg(), b.neg()).chance_at_most(Fraction(-2)).at_most)
+}
+
+test "a random sum doesn't guess a moment of its count or of its term" {
+  two = input("two", 1, 3, Range.count())
+  three =
+    Quantity.from_moments("three", Moments(Fraction(1), Fraction(3), Fraction(6)), Range.count())
+  (vague, powers) = if each(true, false) {
+    (two, wholes([1, 7]))
+  } else {
+    (three, wholes([1, 7, 58]))
+  }
+
+  expect Quantity.random_sum(vague, spike("size")).moments.powers() == powers
+  expect Quantity.random_sum(spike("jobs"), vague).moments.powers() == powers
+}
+
+test "whole values get whole limits" {
+  jobs = input("jobs", 2, 1, Range { low: Fraction(-1, 2), high: Fraction(9, 2), is_whole: true })
+  expect jobs.range == Range { low: Fraction(0), high: Fraction(4), is_whole: true }
+  expect jobs.chance_at_least(Fraction(17, 4)).at_most.is_zero()
+  expect Quantity.random_sum(jobs, spike("size")) succeeds
+
+  time = Range { low: Fraction(-1, 2), high: Fraction(9, 2) }
+  expect input("time", 2, 1, time).range == time
+}
