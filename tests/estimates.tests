@@ -1,5 +1,5 @@
 import moments { Estimate, Fraction, Moments, Quantity, Range }
-import ./model { Rows, Steps, build }
+import ./model { Descriptions, Rows, Steps, build }
 
 fn shaped(skewness: Fraction?, kurtosis: Fraction?, range: Range = Range {}) -> Quantity {
   Quantity.from_moments(
@@ -44,8 +44,9 @@ test "an estimate that's ruled out is adjusted, and says so" {
 test "estimates rise with the chance, and never contradict a guarantee" (
   start: Rows,
   steps: Steps,
+  descriptions: Descriptions,
 ) {
-  quantity = build(start, steps).quantity
+  quantity = build(start, steps, descriptions[..each(0, 4)]).quantity
   var last = -F64.infinity()
   for percent in [1, 30, 50, 90, 99] {
     value = percentile(quantity, percent).value

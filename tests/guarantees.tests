@@ -1,5 +1,5 @@
 import moments { Bound, Fraction, Guarantee, Moments, Quantity, Range }
-import ./model { Rows, Steps, average, build }
+import ./model { Descriptions, Rows, Steps, average, build }
 
 fn limit(bound: Bound, top: Int, bottom: Int = 1) -> Guarantee {
   Guarantee { at_most: Fraction(top, bottom), bound }
@@ -12,9 +12,10 @@ fn one_if(holds: Bool) -> Fraction {
 test "the real chance of a tail is never above its guarantee" (
   start: Rows,
   steps: Steps,
+  descriptions: Descriptions,
   pick: u16,
 ) {
-  both = build(start, steps)
+  both = build(start, steps, descriptions[..each(0, 4)])
   values = both.chances.keys()
 
   // A bound comes closest to the real chance right at an outcome.
