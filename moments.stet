@@ -8,6 +8,7 @@ import ./src/percentiles
 import ./src/problem
 import ./src/quantity
 import ./src/range
+import ./src/rational
 import ./src/summary
 import ./src/tails
 
@@ -49,3 +50,6 @@ pub type Method = percentiles.Method
 
 // Why a description or a combination was refused.
 pub type Problem = problem.Problem
+
+// The numbers that the claims write formulas in. Only a proof can use one.
+pub type Rational = rational.Rational

@@ -1,9 +1,12 @@
 // The moments of combinations. These take for granted that their arguments are independent, which
 // quantity.stet sees to. A result's third or fourth moment is unknown if an argument's is.
 
-import ./fraction { Fraction }
+part proofs/variances
+
+import ./fraction { Fraction, restate }
 import ./powers
 import ./problem { Problem }
+import ./rational { Rational }
 import ./summary { Moments, assemble }
 
 internal fn constant(value: Fraction) -> Moments { assemble(value, Fraction(0), none, none) }
@@ -23,9 +26,17 @@ fn fourth_of_sum(a: Moments, b: Moments) -> Fraction? {
 // Each power of a product averages to the product of the two averages.
 internal fn product(a: Moments, b: Moments) -> Moments {
   claim result.mean.is_product(a.mean, b.mean)
+  claim result.variance.equals(variance_of_product(a, b))
 
   mean = a.mean.mul(b.mean)
   variance = a.variance.mul(b.mean.squared().add(b.variance)).add(b.variance.mul(a.mean.squared()))
+  proof product_variance_holds(
+    variance,
+    a.mean.value().squared(),
+    a.variance.value(),
+    b.mean.value().squared(),
+    b.variance.value(),
+  )
   of_a = a.about(Fraction(0))
   of_b = b.about(Fraction(0))
   central = powers.about(List.filled_by(min(of_a.size, of_b.size), k => of_a[k].mul(of_b[k])), mean)
@@ -62,6 +73,8 @@ fn add_weighted(total: Fraction?, chance: Fraction, term: Fraction?) -> Fraction
 // applied to the term's, and these formulas are that function's first four derivatives.
 internal fn random_sum(count: Moments, term: Moments) -> Moments {
   require not count.mean.is_negative()
+  claim result.mean.is_product(count.mean, term.mean)
+  claim result.variance.equals(variance_of_random_sum(count, term))
 
   mean = count.mean.mul(term.mean)
   variance = count.mean.mul(term.variance).add(count.variance.mul(term.mean.squared()))
@@ -100,4 +113,25 @@ fn normal_fourth(variance: Fraction) -> Fraction { variance.squared().times(3) }
 // Every cumulant of a Poisson count is its mean.
 internal fn poisson(mean: Fraction) -> Moments fails Problem {
   Moments(mean, mean, mean, mean.add(normal_fourth(mean)))
+}
+
+// The claims are written in terms of these definitions.
+
+// The average of the square.
+pub spec fn mean_square(moments: Moments) -> Rational {
+  moments.variance.value().plus(moments.mean.value().squared())
+}
+
+// A variance is the mean square, less the square of the mean.
+pub spec fn variance_of_product(a: Moments, b: Moments) -> Rational {
+  mean_square(a)
+    .times(mean_square(b))
+    .minus(a.mean.value().squared().times(b.mean.value().squared()))
+}
+
+// The law of total variance.
+pub spec fn variance_of_random_sum(count: Moments, term: Moments) -> Rational {
+  count.mean.value()
+    .times(term.variance.value())
+    .plus(count.variance.value().times(term.mean.value().squared()))
 }

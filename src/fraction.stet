@@ -1,6 +1,10 @@
 // Exact fractions of any size.
 
+part proofs/arithmetic
+
 import big { Integer }
+import ./proofs/ratios { through }
+import ./rational { Rational }
 
 // The significant bits of an F64.
 const float_bits = 53
@@ -204,6 +208,17 @@ pub spec fn Fraction.bottom(self) -> Int { @denominator.value() }
 
 pub spec fn Fraction.is_ratio(self, top: Int, bottom: Int) -> Bool {
   @top() * bottom == top * @bottom()
+}
+
+pub spec fn Fraction.value(self) -> Rational {
+  claim @equals(result)
+
+  Rational { top: @top(), bottom: @bottom() }
+}
+
+pub spec fn Fraction.equals(self, number: Rational) -> Bool {
+  opaque
+  @is_ratio(number.top, number.bottom)
 }
 
 pub spec fn Fraction.is_sum(self, a: Fraction, b: Fraction) -> Bool {

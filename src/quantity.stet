@@ -2,7 +2,7 @@
 
 import ./breakdown { Breakdown, break_down }
 import ./formulas
-import ./fraction { Fraction }
+import ./fraction { Fraction, restate }
 import ./percentiles { Estimate }
 import ./problem { Problem }
 import ./range { Range }
@@ -21,6 +21,7 @@ pub data Branch { quantity: Quantity, chance: Fraction }
 // A number that's certain. It has no source, so it combines with anything.
 pub fn Quantity.constant(value: Fraction) -> Quantity {
   claim every name: Text { not result.depends_on(name) }
+  claim result.mean() == value and result.variance().top() == 0
 
   Quantity { moments: formulas.constant(value), range: Range.only(value), sources: Sources.empty() }
 }
@@ -106,6 +107,7 @@ pub fn Quantity.add(take self, other: Quantity) -> Quantity fails Problem {
 pub fn Quantity.sub(take self, other: Quantity) -> Quantity fails Problem {
   claim succeeds == are_independent(old self, other)
   claim if succeeds { result.has_sources_of(old self, other) }
+  claim if succeeds { result.mean().is_difference(old @mean(), other.mean()) }
   claim if succeeds { result.variance().is_sum(old @variance(), other.variance()) }
 
   @add(other.neg())
@@ -121,6 +123,10 @@ pub fn Quantity.neg(self) -> Quantity {
 pub fn Quantity.mul(self, other: Quantity) -> Quantity fails Problem {
   claim succeeds == are_independent(self, other)
   claim if succeeds { result.has_sources_of(self, other) }
+  claim if succeeds { result.mean().is_product(@mean(), other.mean()) }
+  claim if succeeds {
+    result.variance().equals(formulas.variance_of_product(@moments, other.moments))
+  }
 
   refuse_shared(@sources, other.sources)
   @independent_product(other)
@@ -129,13 +135,24 @@ pub fn Quantity.mul(self, other: Quantity) -> Quantity fails Problem {
 // The quantity times a fixed number. To add a value to itself, scale it by 2.
 pub fn Quantity.scaled(self, factor: Fraction) -> Quantity {
   claim every name: Text { result.depends_on(name) == @depends_on(name) }
+  claim result.mean().is_product(@mean(), factor)
+  claim result.variance().equals(@variance().value().times(factor.value().squared()))
 
-  @independent_product(Quantity.constant(factor))
+  fixed = Quantity.constant(factor)
+  product = @independent_product(fixed)
+  proof restate(
+    product.variance(),
+    formulas.variance_of_product(@moments, fixed.moments),
+    @variance().value().times(factor.value().squared()),
+  )
+  product
 }
 
 fn Quantity.independent_product(self, other: Quantity) -> Quantity {
   proved require are_independent(self, other)
   claim result.has_sources_of(self, other)
+  claim result.mean().is_product(@mean(), other.mean())
+  claim result.variance().equals(formulas.variance_of_product(@moments, other.moments))
 
   var sources = Sources.empty()
   sources.add_all(@sources, other.mean().squared())
@@ -153,6 +170,10 @@ fn Quantity.independent_product(self, other: Quantity) -> Quantity {
 pub fn Quantity.random_sum(count: Quantity, term: Quantity) -> Quantity fails Problem {
   claim succeeds == (are_independent(count, term) and count.range.is_count())
   claim if succeeds { result.has_sources_of(count, term) }
+  claim if succeeds { result.mean().is_product(count.mean(), term.mean()) }
+  claim if succeeds {
+    result.variance().equals(formulas.variance_of_random_sum(count.moments, term.moments))
+  }
 
   refuse_shared(count.sources, term.sources)
   if not count.range.is_count() { fail Problem.not_a_count }

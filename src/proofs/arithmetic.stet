@@ -1,0 +1,66 @@
+// Fraction's arithmetic agrees with Rational's. The prover applies the lemmas that have an `about`
+// by itself, to follow a calculation step by step.
+
+part of fraction
+
+// Restates a fraction's value, as after some algebra.
+internal proof fn restate(a: Fraction, x: Rational, y: Rational) {
+  require a.equals(x), x.is_same(y)
+  claim a.equals(y)
+
+  unfold a.equals(x)
+  unfold a.equals(y)
+  through(a.top(), a.bottom(), x.top, x.bottom, y.top, y.bottom)
+}
+
+proof fn sums_agree(a: Rational, b: Rational, x: Rational, y: Rational) {
+  require a.is_same(x), b.is_same(y)
+  claim a.plus(b).is_same(x.plus(y))
+}
+
+proof fn products_agree(a: Rational, b: Rational, x: Rational, y: Rational) {
+  require a.is_same(x), b.is_same(y)
+  claim a.times(b).is_same(x.times(y))
+}
+
+proof fn sum_equals(sum: Fraction, a: Fraction, b: Fraction, x: Rational, y: Rational) {
+  require sum.is_sum(a, b), a.equals(x), b.equals(y)
+
+  about sum.is_sum(a, b), a.equals(x), b.equals(y)
+  claim sum.equals(x.plus(y))
+
+  unfold a.equals(x)
+  unfold b.equals(y)
+  sums_agree(a.value(), b.value(), x, y)
+  restate(sum, a.value().plus(b.value()), x.plus(y))
+}
+
+proof fn difference_equals(
+  difference: Fraction,
+  a: Fraction,
+  b: Fraction,
+  x: Rational,
+  y: Rational,
+) {
+  require difference.is_difference(a, b), a.equals(x), b.equals(y)
+
+  about difference.is_difference(a, b), a.equals(x), b.equals(y)
+  claim difference.equals(x.minus(y))
+
+  unfold a.equals(x)
+  unfold b.equals(y)
+  sums_agree(a.value(), b.value().negated(), x, y.negated())
+  restate(difference, a.value().minus(b.value()), x.minus(y))
+}
+
+proof fn product_equals(product: Fraction, a: Fraction, b: Fraction, x: Rational, y: Rational) {
+  require product.is_product(a, b), a.equals(x), b.equals(y)
+
+  about product.is_product(a, b), a.equals(x), b.equals(y)
+  claim product.equals(x.times(y))
+
+  unfold a.equals(x)
+  unfold b.equals(y)
+  products_agree(a.value(), b.value(), x, y)
+  restate(product, a.value().times(b.value()), x.times(y))
+}
