@@ -6,7 +6,7 @@ part proofs/variances
 import ./fraction { Fraction, restate }
 import ./powers
 import ./problem { Problem }
-import ./rational { Rational }
+import ./rational { Rational, whole }
 import ./summary { Moments, assemble }
 
 internal fn constant(value: Fraction) -> Moments { assemble(value, Fraction(0), none, none) }
@@ -49,13 +49,20 @@ internal data Component { chance: Fraction, moments: Moments } where not chance.
 // Each central moment of a mixture averages its components' moments about the overall mean. The
 // chances have to add up to 1.
 internal fn mixture(components: [Component]) -> Moments {
+  claim result.mean.equals(mean_of_mixture(components))
+  claim result.variance.equals(variance_of_mixture(components))
+
   var mean = Fraction(0)
-  for component in components {
+  for at, component in components {
+    invariant mean.equals(mean_of_mixture(components[..at]))
+
     mean = mean.add(component.chance.mul(component.moments.mean))
   }
 
   var variance = Fraction(0), third: Fraction? = Fraction(0), fourth: Fraction? = Fraction(0)
-  for Component { chance, moments } in components {
+  for at, Component { chance, moments } in components {
+    invariant variance.equals(spread_around(components[..at], mean_of_mixture(components)))
+
     variance = variance.add(chance.mul(moments.variance.add(moments.mean.sub(mean).squared())))
     averages = moments.about(mean)
     third = add_weighted(third, chance, averages.get(3))
@@ -134,4 +141,22 @@ pub spec fn variance_of_random_sum(count: Moments, term: Moments) -> Rational {
   count.mean.value()
     .times(term.variance.value())
     .plus(count.variance.value().times(term.mean.value().squared()))
+}
+
+pub spec fn mean_of_mixture(components: [Component]) -> Rational {
+  last = components.last() else return whole(0)
+  mean_of_mixture(components[..components.size - 1])
+    .plus(last.chance.value().times(last.moments.mean.value()))
+}
+
+// The law of total variance again.
+pub spec fn variance_of_mixture(components: [Component]) -> Rational {
+  spread_around(components, mean_of_mixture(components))
+}
+
+// The average square of the distance from `center`.
+pub spec fn spread_around(components: [Component], center: Rational) -> Rational {
+  Component { chance, moments } = components.last() else return whole(0)
+  spread = moments.variance.value().plus(moments.mean.value().minus(center).squared())
+  spread_around(components[..components.size - 1], center).plus(chance.value().times(spread))
 }

@@ -19,6 +19,7 @@ pub Fraction is Equal
 pub fn Fraction.new(numerator: Int, denominator: Int = 1) -> Fraction {
   require denominator != 0
   claim result.is_ratio(numerator, denominator)
+  claim if denominator == 1 { result.equals(rational.whole(numerator)) }
 
   Fraction.of_integers(Integer.from_int(numerator), Integer.from_int(denominator))
 }

@@ -6,6 +6,7 @@ import ./fraction { Fraction, restate }
 import ./percentiles { Estimate }
 import ./problem { Problem }
 import ./range { Range }
+import ./rational { Rational, whole }
 import ./sources { Sources }
 import ./summary { Moments }
 import ./tails { Guarantee }
@@ -192,7 +193,15 @@ pub fn Quantity.random_sum(count: Quantity, term: Quantity) -> Quantity fails Pr
 // One of the branches, chosen at random. The choice is an input too, called `name`, and it has to
 // be independent of the branches. They may share sources with each other, since only one happens.
 pub fn Quantity.mixture(name: Str, branches: [Branch]) -> Quantity fails Problem {
-  claim if any_depends_on(branches, name) { fails }
+  claim succeeds == (has_real_chances(branches) and not any_depends_on(branches, name))
+  claim if succeeds {
+    result.mean().equals(formulas.mean_of_mixture(components_of(branches)))
+  }
+
+  claim if succeeds {
+    result.variance().equals(formulas.variance_of_mixture(components_of(branches)))
+  }
+
   claim if succeeds {
     every each: Text {
       result.depends_on(each) == (each == name or any_depends_on(branches, each))
@@ -205,7 +214,9 @@ pub fn Quantity.mixture(name: Str, branches: [Branch]) -> Quantity fails Problem
 
   // A branch that never happens mustn't widen the range, or make a moment unknown.
   var components = List<formulas.Component>(), range: Range? = none, within = Fraction(0)
-  for Branch { quantity, chance } in branches {
+  for at, Branch { quantity, chance } in branches {
+    invariant components == components_of(branches[..at])
+
     if chance.is_zero() { continue }
     components.push(formulas.Component { chance, moments: quantity.moments })
     range = range?.union(quantity.range) else quantity.range
@@ -228,13 +239,17 @@ fn sources_of(branches: [Branch]) -> Sources {
 }
 
 fn check_chances(branches: [Branch]) fails Problem {
+  claim succeeds == has_real_chances(branches)
+
   var total = Fraction(0)
-  for branch in branches {
+  for at, branch in branches {
+    invariant total.equals(total_chance(branches[..at]))
+
     if branch.chance.is_negative() { fail Problem.negative_chance }
     total = total.add(branch.chance)
   }
 
-  if total != Fraction(1) { fail Problem.wrong_total_chance(total) }
+  if not total.sub(Fraction(1)).is_zero() { fail Problem.wrong_total_chance(total) }
 }
 
 fn refuse_shared(a: Sources, b: Sources) fails Problem {
@@ -255,4 +270,26 @@ pub spec fn Quantity.has_sources_of(self, a: Quantity, b: Quantity) -> Bool {
 
 pub spec fn any_depends_on(branches: [Branch], name: Text) -> Bool {
   any branch in branches { branch.quantity.depends_on(name) }
+}
+
+// Whether no chance is negative, and they add up to 1.
+pub spec fn has_real_chances(branches: [Branch]) -> Bool {
+  (every branch in branches { branch.chance.top() >= 0 })
+    and total_chance(branches).minus(whole(1)).top == 0
+}
+
+spec fn total_chance(branches: [Branch]) -> Rational {
+  last = branches.last() else return whole(0)
+  total_chance(branches[..branches.size - 1]).plus(last.chance.value())
+}
+
+// The chance and the moments of each branch that can happen.
+pub spec fn components_of(branches: [Branch]) -> [formulas.Component] {
+  Branch { quantity, chance } = branches.last() else return []
+  earlier = components_of(branches[..branches.size - 1])
+  if chance.top() > 0 {
+    earlier + [formulas.Component { chance, moments: quantity.moments }]
+  } else {
+    earlier
+  }
 }

@@ -64,3 +64,12 @@ proof fn product_equals(product: Fraction, a: Fraction, b: Fraction, x: Rational
   products_agree(a.value(), b.value(), x, y)
   restate(product, a.value().times(b.value()), x.times(y))
 }
+
+proof fn signs_agree(a: Fraction, x: Rational) {
+  require a.equals(x)
+
+  about a.equals(x)
+  claim (a.top() == 0) == (x.top == 0) and (a.top() > 0) == (x.top > 0)
+
+  unfold a.equals(x)
+}
