@@ -1,8 +1,10 @@
 // Random quantities, and the ways to combine them.
 
+part proofs/outcomes
+
 import ./breakdown { Breakdown, break_down }
 import ./formulas
-import ./fraction { Fraction, restate }
+import ./fraction { Fraction, products_agree, restate, sums_agree }
 import ./percentiles { Estimate }
 import ./problem { Problem }
 import ./range { Range }
@@ -42,15 +44,27 @@ pub fn Quantity.from_moments(name: Str, moments: Moments, range: Range = Range {
 // An input that's known by a table. The chances have to add up to exactly 1.
 pub fn Quantity.from_outcomes(name: Str, outcomes: [Outcome]) -> Quantity fails Problem {
   claim if succeeds { result.depends_on(name) }
+  claim if succeeds { result.mean().equals(mean_of_table(outcomes)) }
+  claim if succeeds {
+    result.variance().equals(spread_of_table(outcomes, mean_of_table(outcomes)))
+  }
 
-  Quantity.mixture(name, outcomes.map(outcome => {
-    Branch { quantity: Quantity.constant(outcome.value), chance: outcome.chance }
-  }))
+  var branches = List<Branch>()
+  for at, Outcome { value, chance } in outcomes {
+    invariant are_rows_of(branches, outcomes[..at])
+
+    branches.push(Branch { quantity: Quantity.constant(value), chance })
+  }
+
+  table = Quantity.mixture(name, branches)
+  proof table_is_a_mixture(table.moments, outcomes, branches)
+  table
 }
 
 // An input that counts arrivals which don't affect each other. Its variance is its mean.
 pub fn Quantity.poisson(name: Str, mean: Fraction) -> Quantity fails Problem {
   claim if succeeds { result.depends_on(name) }
+  claim if succeeds { result.mean() == mean and result.variance() == mean }
 
   Quantity.from_moments(name, formulas.poisson(mean), Range.count())
 }
@@ -292,4 +306,16 @@ pub spec fn components_of(branches: [Branch]) -> [formulas.Component] {
   } else {
     earlier
   }
+}
+
+pub spec fn mean_of_table(outcomes: [Outcome]) -> Rational {
+  Outcome { value, chance } = outcomes.last() else return whole(0)
+  mean_of_table(outcomes[..outcomes.size - 1]).plus(chance.value().times(value.value()))
+}
+
+// The average square of the distance from `center`.
+pub spec fn spread_of_table(outcomes: [Outcome], center: Rational) -> Rational {
+  Outcome { value, chance } = outcomes.last() else return whole(0)
+  spread_of_table(outcomes[..outcomes.size - 1], center)
+    .plus(chance.value().times(value.value().minus(center).squared()))
 }

@@ -13,12 +13,12 @@ internal proof fn restate(a: Fraction, x: Rational, y: Rational) {
   through(a.top(), a.bottom(), x.top, x.bottom, y.top, y.bottom)
 }
 
-proof fn sums_agree(a: Rational, b: Rational, x: Rational, y: Rational) {
+internal proof fn sums_agree(a: Rational, b: Rational, x: Rational, y: Rational) {
   require a.is_same(x), b.is_same(y)
   claim a.plus(b).is_same(x.plus(y))
 }
 
-proof fn products_agree(a: Rational, b: Rational, x: Rational, y: Rational) {
+internal proof fn products_agree(a: Rational, b: Rational, x: Rational, y: Rational) {
   require a.is_same(x), b.is_same(y)
   claim a.times(b).is_same(x.times(y))
 }
