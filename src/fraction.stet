@@ -92,11 +92,17 @@ pub fn Fraction.squared(self) -> Fraction {
 
 // Returns the largest whole number that isn't above this one.
 pub fn Fraction.floor(self) -> Fraction {
+  claim result.is_floor_of(self)
+
   division = @numerator.div_rem_floor(@denominator) else panic("a denominator isn't 0")
   Fraction { numerator: division.quotient, denominator: Integer.from_int(1) }
 }
 
-pub fn Fraction.ceil(self) -> Fraction { @neg().floor().neg() }
+pub fn Fraction.ceil(self) -> Fraction {
+  claim result.is_ceiling_of(self)
+
+  @neg().floor().neg()
+}
 
 // Returns the whole part of the square root.
 internal fn Fraction.floor_sqrt(self) -> Fraction {
@@ -236,6 +242,14 @@ pub spec fn Fraction.is_product(self, a: Fraction, b: Fraction) -> Bool {
 
 pub spec fn Fraction.is_quotient(self, a: Fraction, b: Fraction) -> Bool {
   @is_ratio(a.top() * b.bottom(), a.bottom() * b.top())
+}
+
+pub spec fn Fraction.is_floor_of(self, a: Fraction) -> Bool {
+  @bottom() == 1 and @top() * a.bottom() <= a.top() < (@top() + 1) * a.bottom()
+}
+
+pub spec fn Fraction.is_ceiling_of(self, a: Fraction) -> Bool {
+  @bottom() == 1 and (@top() - 1) * a.bottom() < a.top() <= @top() * a.bottom()
 }
 
 pub spec fn Fraction.is_at_most(self, other: Fraction) -> Bool {

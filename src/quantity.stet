@@ -25,6 +25,7 @@ pub data Branch { quantity: Quantity, chance: Fraction }
 pub fn Quantity.constant(value: Fraction) -> Quantity {
   claim every name: Text { not result.depends_on(name) }
   claim result.mean() == value and result.variance().top() == 0
+  claim result.range.holds(value.value())
 
   Quantity { moments: formulas.constant(value), range: Range.only(value), sources: Sources.empty() }
 }
@@ -34,6 +35,11 @@ pub fn Quantity.constant(value: Fraction) -> Quantity {
 pub fn Quantity.from_moments(name: Str, moments: Moments, range: Range = Range {}) -> Quantity
     fails Problem {
   claim if succeeds { result.moments == moments and result.depends_on(name) }
+  claim if succeeds {
+    every x: Rational { result.range.holds(x) == range.holds(x) }
+  }
+
+  claim if succeeds and range.is_whole { result.range.is_rounded_from(range) }
 
   if not range.allows(moments) { fail Problem.moments_outside_range }
   var sources = Sources.empty()
@@ -47,6 +53,12 @@ pub fn Quantity.from_outcomes(name: Str, outcomes: [Outcome]) -> Quantity fails 
   claim if succeeds { result.mean().equals(mean_of_table(outcomes)) }
   claim if succeeds {
     result.variance().equals(spread_of_table(outcomes, mean_of_table(outcomes)))
+  }
+
+  claim if succeeds {
+    every outcome in outcomes {
+      if outcome.chance.top() > 0 { result.range.holds(outcome.value.value()) }
+    }
   }
 
   var branches = List<Branch>()
@@ -65,6 +77,9 @@ pub fn Quantity.from_outcomes(name: Str, outcomes: [Outcome]) -> Quantity fails 
 pub fn Quantity.poisson(name: Str, mean: Fraction) -> Quantity fails Problem {
   claim if succeeds { result.depends_on(name) }
   claim if succeeds { result.mean() == mean and result.variance() == mean }
+  claim if succeeds {
+    every x: Rational { result.range.holds(x) == (x.is_whole() and x.top >= 0) }
+  }
 
   Quantity.from_moments(name, formulas.poisson(mean), Range.count())
 }
@@ -110,6 +125,11 @@ pub fn Quantity.add(take self, other: Quantity) -> Quantity fails Problem {
   claim if succeeds { result.has_sources_of(old self, other) }
   claim if succeeds { result.mean().is_sum(old @mean(), other.mean()) }
   claim if succeeds { result.variance().is_sum(old @variance(), other.variance()) }
+  claim if succeeds {
+    every x: Rational, y: Rational {
+      if (old self).range.holds(x) and other.range.holds(y) { result.range.holds(x.plus(y)) }
+    }
+  }
 
   refuse_shared(@sources, other.sources)
   @moments = formulas.sum(@moments, other.moments)
@@ -124,12 +144,21 @@ pub fn Quantity.sub(take self, other: Quantity) -> Quantity fails Problem {
   claim if succeeds { result.has_sources_of(old self, other) }
   claim if succeeds { result.mean().is_difference(old @mean(), other.mean()) }
   claim if succeeds { result.variance().is_sum(old @variance(), other.variance()) }
+  claim if succeeds {
+    every x: Rational, y: Rational {
+      if (old self).range.holds(x) and other.range.holds(y) { result.range.holds(x.minus(y)) }
+    }
+  }
 
   @add(other.neg())
 }
 
 pub fn Quantity.neg(self) -> Quantity {
   claim every name: Text { result.depends_on(name) == @depends_on(name) }
+  claim result.mean().equals(@mean().value().negated()) and result.variance() == @variance()
+  claim every x: Rational {
+    if @range.holds(x) { result.range.holds(x.negated()) }
+  }
 
   Quantity { moments: @moments.negated(), range: @range.negated(), sources: @sources }
 }
@@ -222,6 +251,8 @@ pub fn Quantity.mixture(name: Str, branches: [Branch]) -> Quantity fails Problem
     }
   }
 
+  claim if succeeds { holds_branches(result.range, branches) }
+
   check_chances(branches)
   var sources = sources_of(branches)
   if sources.has(name) { fail Problem.shared_source(name) }
@@ -230,6 +261,11 @@ pub fn Quantity.mixture(name: Str, branches: [Branch]) -> Quantity fails Problem
   var components = List<formulas.Component>(), range: Range? = none, within = Fraction(0)
   for at, Branch { quantity, chance } in branches {
     invariant components == components_of(branches[..at])
+    invariant if range is some(so_far) {
+      holds_branches(so_far, branches[..at])
+    } else {
+      every earlier in branches[..at] { earlier.chance.top() == 0 }
+    }
 
     if chance.is_zero() { continue }
     components.push(formulas.Component { chance, moments: quantity.moments })
@@ -295,6 +331,15 @@ pub spec fn has_real_chances(branches: [Branch]) -> Bool {
 spec fn total_chance(branches: [Branch]) -> Rational {
   last = branches.last() else return whole(0)
   total_chance(branches[..branches.size - 1]).plus(last.chance.value())
+}
+
+// Whether the range holds every value of each branch that can happen.
+pub spec fn holds_branches(range: Range, branches: [Branch]) -> Bool {
+  every branch in branches {
+    every x: Rational {
+      if branch.chance.top() > 0 and branch.quantity.range.holds(x) { range.holds(x) }
+    }
+  }
 }
 
 // The chance and the moments of each branch that can happen.

@@ -1,7 +1,11 @@
 // What's known of the values that a quantity can take.
 
+part proofs/limits
+
 import ./fraction { Fraction }
 import ./powers
+import ./proofs/order
+import ./rational { Rational }
 import ./summary { Moments }
 
 // The limits are inclusive, and each is none if there isn't one.
@@ -19,6 +23,9 @@ internal fn Range.is_count(self) -> Bool {
 
 // Returns the same set of values, with whole limits if the values are whole.
 internal fn Range.tightened(self) -> Range {
+  claim if @is_whole { result.is_rounded_from(self) } else { result == self }
+  claim every x: Rational { result.holds(x) == @holds(x) } by { rounding_holds(result, self, x) }
+
   if not @is_whole { return self }
   Range { low: @low?.ceil(), high: @high?.floor(), is_whole: true }
 }
@@ -75,14 +82,28 @@ fn likely_gaps(moments: Moments) -> List<Fraction> {
 }
 
 internal fn Range.only(value: Fraction) -> Range {
+  claim result.holds(value.value())
+
   Range { low: value, high: value, is_whole: value.is_whole() }
 }
 
 internal fn Range.negated(self) -> Range {
+  claim every x: Rational {
+    if @holds(x) { result.holds(x.negated()) }
+  } by {
+    if @is_whole { order.negative_is_whole(x) }
+  }
+
   Range { low: @high?.neg(), high: @low?.neg(), is_whole: @is_whole }
 }
 
 internal fn Range.sum(self, other: Range) -> Range {
+  claim every x: Rational, y: Rational {
+    if @holds(x) and other.holds(y) { result.holds(x.plus(y)) }
+  } by {
+    sum_holds(result, self, other, x, y)
+  }
+
   Range {
     low: sum_of_limits(@low, other.low),
     high: sum_of_limits(@high, other.high),
@@ -121,9 +142,44 @@ fn Range.limits(self) -> List<Fraction> { [copy @low, copy @high].filter_map(lim
 
 // Returns the smallest range that holds both.
 internal fn Range.union(self, other: Range) -> Range {
+  claim every x: Rational {
+    if @holds(x) or other.holds(x) { result.holds(x) }
+  } by {
+    wider_holds(result, self, x)
+    wider_holds(result, other, x)
+  }
+
   Range {
     low: if (@low, other.low) is (some(a), some(b)) { a.min(b) } else { none },
     high: if (@high, other.high) is (some(a), some(b)) { a.max(b) } else { none },
     is_whole: @is_whole and other.is_whole,
   }
+}
+
+// The claims are written in terms of these definitions.
+
+// Whether the number is one of the range's values.
+pub spec fn Range.holds(self, x: Rational) -> Bool {
+  opaque
+  @encloses(x) and (if @is_whole { x.is_whole() })
+}
+
+pub spec fn Range.encloses(self, x: Rational) -> Bool {
+  (if @low is some(low) { low.value().is_at_most(x) })
+    and (if @high is some(high) { x.is_at_most(high.value()) })
+}
+
+// Whether this is a range of whole numbers, with the other's limits rounded inward.
+pub spec fn Range.is_rounded_from(self, other: Range) -> Bool {
+  @is_whole
+    and (if other.low is some(given) {
+      @low is some(low) and low.is_ceiling_of(given)
+    } else {
+      @low is none
+    })
+    and (if other.high is some(given) {
+      @high is some(high) and high.is_floor_of(given)
+    } else {
+      @high is none
+    })
 }

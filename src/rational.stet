@@ -23,3 +23,9 @@ pub spec fn Rational.squared(self) -> Rational { @times(self) }
 pub spec fn Rational.is_same(self, other: Rational) -> Bool {
   @top * other.bottom == other.top * @bottom
 }
+
+pub spec fn Rational.is_at_most(self, other: Rational) -> Bool {
+  @top * other.bottom <= other.top * @bottom
+}
+
+pub spec fn Rational.is_whole(self) -> Bool { @top % @bottom == 0 }

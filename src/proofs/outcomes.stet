@@ -7,6 +7,7 @@ spec fn are_rows_of(branches: [Branch], outcomes: [Outcome]) -> Bool {
     branch.chance == outcomes[at].chance
       and branch.quantity.moments.mean == outcomes[at].value
       and branch.quantity.moments.variance.top() == 0
+      and branch.quantity.range.holds(outcomes[at].value.value())
   }
 }
 

@@ -1,0 +1,35 @@
+// How arithmetic keeps Rationals in order, and keeps them whole.
+
+import ../rational { Rational }
+
+pub proof fn chain(x: Rational, y: Rational, z: Rational) {
+  require x.is_at_most(y), y.is_at_most(z)
+  claim x.is_at_most(z)
+}
+
+pub proof fn sums_keep_order(a: Rational, b: Rational, x: Rational, y: Rational) {
+  require a.is_at_most(x), b.is_at_most(y)
+  claim a.plus(b).is_at_most(x.plus(y))
+
+  prove (x.top * a.bottom - a.top * x.bottom) * (b.bottom * y.bottom) >= 0
+  prove (y.top * b.bottom - b.top * y.bottom) * (a.bottom * x.bottom) >= 0
+}
+
+pub proof fn multiple_is_whole(x: Rational, number: Int) {
+  require x.top == number * x.bottom
+  claim x.is_whole()
+}
+
+pub proof fn sum_is_whole(x: Rational, y: Rational) {
+  require x.is_whole(), y.is_whole()
+  claim x.plus(y).is_whole()
+
+  multiple_is_whole(x.plus(y), x.top / x.bottom + y.top / y.bottom)
+}
+
+pub proof fn negative_is_whole(x: Rational) {
+  require x.is_whole()
+  claim x.negated().is_whole()
+
+  multiple_is_whole(x.negated(), -(x.top / x.bottom))
+}
