@@ -7,8 +7,8 @@ import ./formulas
 import ./fraction { Fraction, products_agree, restate, sums_agree }
 import ./percentiles { Estimate }
 import ./problem { Problem }
-import ./range { Range }
-import ./rational { Rational, whole }
+import ./range { Range, are_draws, product_holds, random_sum_holds }
+import ./rational { Rational, total, whole }
 import ./sources { Sources }
 import ./summary { Moments }
 import ./tails { Guarantee }
@@ -172,6 +172,12 @@ pub fn Quantity.mul(self, other: Quantity) -> Quantity fails Problem {
     result.variance().equals(formulas.variance_of_product(@moments, other.moments))
   }
 
+  claim if succeeds {
+    every x: Rational, y: Rational {
+      if @range.holds(x) and other.range.holds(y) { result.range.holds(x.times(y)) }
+    }
+  }
+
   refuse_shared(@sources, other.sources)
   @independent_product(other)
 }
@@ -181,6 +187,9 @@ pub fn Quantity.scaled(self, factor: Fraction) -> Quantity {
   claim every name: Text { result.depends_on(name) == @depends_on(name) }
   claim result.mean().is_product(@mean(), factor)
   claim result.variance().equals(@variance().value().times(factor.value().squared()))
+  claim every x: Rational {
+    if @range.holds(x) { result.range.holds(x.times(factor.value())) }
+  }
 
   fixed = Quantity.constant(factor)
   product = @independent_product(fixed)
@@ -197,6 +206,11 @@ fn Quantity.independent_product(self, other: Quantity) -> Quantity {
   claim result.has_sources_of(self, other)
   claim result.mean().is_product(@mean(), other.mean())
   claim result.variance().equals(formulas.variance_of_product(@moments, other.moments))
+  claim every x: Rational, y: Rational {
+    if @range.holds(x) and other.range.holds(y) { result.range.holds(x.times(y)) }
+  } by {
+    product_holds(result.range, @range, other.range, x, y)
+  }
 
   var sources = Sources.empty()
   sources.add_all(@sources, other.mean().squared())
@@ -217,6 +231,18 @@ pub fn Quantity.random_sum(count: Quantity, term: Quantity) -> Quantity fails Pr
   claim if succeeds { result.mean().is_product(count.mean(), term.mean()) }
   claim if succeeds {
     result.variance().equals(formulas.variance_of_random_sum(count.moments, term.moments))
+  }
+
+  claim if succeeds {
+    every draws: List<Rational> {
+      every used in 0..=draws.size {
+        if are_draws(count.range, term.range, draws, used) {
+          result.range.holds(total(draws[..used]))
+        }
+      }
+    }
+  } by {
+    random_sum_holds(result.range, count.range, term.range, draws, used)
   }
 
   refuse_shared(count.sources, term.sources)

@@ -1,11 +1,11 @@
 // What's known of the values that a quantity can take.
 
-part proofs/limits
+part proofs/limits, proofs/products
 
 import ./fraction { Fraction }
 import ./powers
 import ./proofs/order
-import ./rational { Rational }
+import ./rational { Rational, total, whole }
 import ./summary { Moments }
 
 // The limits are inclusive, and each is none if there isn't one.
@@ -89,6 +89,10 @@ internal fn Range.only(value: Fraction) -> Range {
 
 internal fn Range.negated(self) -> Range {
   claim every x: Rational {
+    if @encloses(x) { result.encloses(x.negated()) }
+  }
+
+  claim every x: Rational {
     if @holds(x) { result.holds(x.negated()) }
   } by {
     if @is_whole { order.negative_is_whole(x) }
@@ -114,6 +118,8 @@ internal fn Range.sum(self, other: Range) -> Range {
 fn sum_of_limits(a: Fraction?, b: Fraction?) -> Fraction? { (try a).add(try b) }
 
 internal fn Range.product(self, other: Range) -> Range {
+  claim result.covers_products(self, other)
+
   Range {
     low: highest_product(@negated(), other)?.neg(),
     high: highest_product(self, other),
@@ -122,11 +128,20 @@ internal fn Range.product(self, other: Range) -> Range {
 }
 
 fn highest_product(a: Range, b: Range) -> Fraction? {
-  if grows_without_limit(a, b) or grows_without_limit(b, a) { return none }
-  var highest: Fraction? = none
-  for x in a.limits() {
-    for y in b.limits() { highest = highest?.max(x.mul(y)) else x.mul(y) }
+  claim if result is some(limit) { is_high_limit(limit.value(), a, b) }
+  claim if result is some(limit) {
+    every x: Rational, y: Rational {
+      if a.encloses(x) and b.encloses(y) { x.times(y).is_at_most(limit.value()) }
+    }
+  } by {
+    if result is some(high) { product_is_topped(high.value(), a, b, x, y) }
   }
+
+  if grows_without_limit(a, b) or grows_without_limit(b, a) { return none }
+  highest = higher(
+    higher(product_of_limits(a.low, b.low), product_of_limits(a.low, b.high)),
+    higher(product_of_limits(a.high, b.low), product_of_limits(a.high, b.high)),
+  )
 
   // If one range has no limits at all, the other is just 0, or the product would have none.
   highest else Fraction(0)
@@ -138,7 +153,35 @@ fn grows_without_limit(open: Range, other: Range) -> Bool {
     or (open.low is none and (other.low?.is_negative() else true))
 }
 
-fn Range.limits(self) -> List<Fraction> { [copy @low, copy @high].filter_map(limit => limit) }
+fn product_of_limits(a: Fraction?, b: Fraction?) -> Fraction? {
+  claim (result is none) == (a is none or b is none)
+  claim if result is some(product) { tops(product.value(), a, b) }
+
+  (try a).mul(try b)
+}
+
+// Returns the higher of those that are there.
+fn higher(a: Fraction?, b: Fraction?) -> Fraction? {
+  claim (result is none) == (a is none and b is none)
+  claim if (a, result) is (some(lower), some(high)) {
+    every x: Rational {
+      if x.is_at_most(lower.value()) { x.is_at_most(high.value()) }
+    }
+  }
+
+  claim if (b, result) is (some(lower), some(high)) {
+    every x: Rational {
+      if x.is_at_most(lower.value()) { x.is_at_most(high.value()) }
+    }
+  }
+
+  first = a else return b
+  second = b else return a
+  highest = first.max(second)
+  proof highest_rises(first, highest)
+  proof highest_rises(second, highest)
+  highest
+}
 
 // Returns the smallest range that holds both.
 internal fn Range.union(self, other: Range) -> Range {
@@ -182,4 +225,19 @@ pub spec fn Range.is_rounded_from(self, other: Range) -> Bool {
     } else {
       @high is none
     })
+}
+
+// Whether the limits take in each product of a number between a's and one between b's.
+internal spec fn Range.covers_products(self, a: Range, b: Range) -> Bool {
+  (if @is_whole { a.is_whole and b.is_whole }) and every x: Rational, y: Rational {
+    if a.encloses(x) and b.encloses(y) { @encloses(x.times(y)) }
+  }
+}
+
+// Whether there are some draws, the term can take each of them, and the count can be `used`.
+pub spec fn are_draws(count: Range, term: Range, draws: [Rational], used: Int) -> Bool {
+  draws.size > 0
+    and 0 <= used <= draws.size
+    and count.holds(whole(used))
+    and every x in draws { term.holds(x) }
 }

@@ -29,3 +29,8 @@ pub spec fn Rational.is_at_most(self, other: Rational) -> Bool {
 }
 
 pub spec fn Rational.is_whole(self) -> Bool { @top % @bottom == 0 }
+
+pub spec fn total(terms: [Rational]) -> Rational {
+  last = terms.last() else return whole(0)
+  total(terms[..terms.size - 1]).plus(last)
+}

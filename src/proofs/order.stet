@@ -33,3 +33,20 @@ pub proof fn negative_is_whole(x: Rational) {
 
   multiple_is_whole(x.negated(), -(x.top / x.bottom))
 }
+
+// A negative factor turns the order around.
+pub proof fn factor_keeps_order(x: Rational, y: Rational, factor: Rational) {
+  require if factor.top > 0 { x.is_at_most(y) }
+  require if factor.top < 0 { y.is_at_most(x) }
+  claim x.times(factor).is_at_most(y.times(factor)) and factor.times(x).is_at_most(factor.times(y))
+
+  prove (y.top * x.bottom - x.top * y.bottom) * factor.top >= 0
+  prove (y.top * x.bottom - x.top * y.bottom) * factor.top * factor.bottom >= 0
+}
+
+pub proof fn product_is_whole(x: Rational, y: Rational) {
+  require x.is_whole(), y.is_whole()
+  claim x.times(y).is_whole()
+
+  multiple_is_whole(x.times(y), (x.top / x.bottom) * (y.top / y.bottom))
+}
