@@ -13,6 +13,7 @@ internal fn constant(value: Fraction) -> Moments { assemble(value, Fraction(0), 
 
 internal fn sum(a: Moments, b: Moments) -> Moments {
   claim result.mean.is_sum(a.mean, b.mean) and result.variance.is_sum(a.variance, b.variance)
+  claim result.knows_just(min(a.known(), b.known()))
 
   assemble(a.mean.add(b.mean), a.variance.add(b.variance), third_of_sum(a, b), fourth_of_sum(a, b))
 }
@@ -27,6 +28,7 @@ fn fourth_of_sum(a: Moments, b: Moments) -> Fraction? {
 internal fn product(a: Moments, b: Moments) -> Moments {
   claim result.mean.is_product(a.mean, b.mean)
   claim result.variance.equals(variance_of_product(a, b))
+  claim result.knows_just(min(a.known(), b.known()))
 
   mean = a.mean.mul(b.mean)
   variance = a.variance.mul(b.mean.squared().add(b.variance)).add(b.variance.mul(a.mean.squared()))
@@ -51,6 +53,7 @@ internal data Component { chance: Fraction, moments: Moments } where not chance.
 internal fn mixture(components: [Component]) -> Moments {
   claim result.mean.equals(mean_of_mixture(components))
   claim result.variance.equals(variance_of_mixture(components))
+  claim result.knows_just(fewest_known(components))
 
   var mean = Fraction(0)
   for at, component in components {
@@ -62,6 +65,8 @@ internal fn mixture(components: [Component]) -> Moments {
   var variance = Fraction(0), third: Fraction? = Fraction(0), fourth: Fraction? = Fraction(0)
   for at, Component { chance, moments } in components {
     invariant variance.equals(spread_around(components[..at], mean_of_mixture(components)))
+    invariant (third is none) == (fewest_known(components[..at]) < 3)
+    invariant (fourth is none) == (fewest_known(components[..at]) < 4)
 
     variance = variance.add(chance.mul(moments.variance.add(moments.mean.sub(mean).squared())))
     averages = moments.about(mean)
@@ -82,6 +87,7 @@ internal fn random_sum(count: Moments, term: Moments) -> Moments {
   require not count.mean.is_negative()
   claim result.mean.is_product(count.mean, term.mean)
   claim result.variance.equals(variance_of_random_sum(count, term))
+  claim result.knows_just(min(count.known(), term.known()))
 
   mean = count.mean.mul(term.mean)
   variance = count.mean.mul(term.variance).add(count.variance.mul(term.mean.squared()))
@@ -159,4 +165,11 @@ pub spec fn spread_around(components: [Component], center: Rational) -> Rational
   Component { chance, moments } = components.last() else return whole(0)
   spread = moments.variance.value().plus(moments.mean.value().minus(center).squared())
   spread_around(components[..components.size - 1], center).plus(chance.value().times(spread))
+}
+
+pub spec fn fewest_known(components: [Component]) -> Int {
+  claim 2 <= result <= 4
+
+  last = components.last() else return 4
+  min(fewest_known(components[..components.size - 1]), last.moments.known())
 }

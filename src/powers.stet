@@ -13,6 +13,8 @@ pub fn weighted(averages: [Fraction], root: Fraction) -> List<Fraction> {
 
 // Returns the averages of the powers of X - center.
 pub fn about(averages: [Fraction], center: Fraction) -> List<Fraction> {
+  claim result.size == averages.size
+
   var shifted = List<Fraction>(), rest = copy averages
   while rest.first() is some(average) {
     decreases rest.size

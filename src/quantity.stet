@@ -24,7 +24,7 @@ pub data Branch { quantity: Quantity, chance: Fraction }
 // A number that's certain. It has no source, so it combines with anything.
 pub fn Quantity.constant(value: Fraction) -> Quantity {
   claim every name: Text { not result.depends_on(name) }
-  claim result.mean() == value and result.variance().top() == 0
+  claim result.mean() == value and result.variance().top() == 0 and result.moments.known() == 4
   claim result.range.holds(value.value())
 
   Quantity { moments: formulas.constant(value), range: Range.only(value), sources: Sources.empty() }
@@ -123,6 +123,7 @@ pub fn Quantity.depends_on(self, name: Str) -> Bool { @sources.has(name) }
 pub fn Quantity.add(take self, other: Quantity) -> Quantity fails Problem {
   claim succeeds == are_independent(old self, other)
   claim if succeeds { result.has_sources_of(old self, other) }
+  claim if succeeds { result.knows_what_both_do(old self, other) }
   claim if succeeds { result.mean().is_sum(old @mean(), other.mean()) }
   claim if succeeds { result.variance().is_sum(old @variance(), other.variance()) }
   claim if succeeds {
@@ -142,6 +143,7 @@ pub fn Quantity.add(take self, other: Quantity) -> Quantity fails Problem {
 pub fn Quantity.sub(take self, other: Quantity) -> Quantity fails Problem {
   claim succeeds == are_independent(old self, other)
   claim if succeeds { result.has_sources_of(old self, other) }
+  claim if succeeds { result.knows_what_both_do(old self, other) }
   claim if succeeds { result.mean().is_difference(old @mean(), other.mean()) }
   claim if succeeds { result.variance().is_sum(old @variance(), other.variance()) }
   claim if succeeds {
@@ -155,6 +157,7 @@ pub fn Quantity.sub(take self, other: Quantity) -> Quantity fails Problem {
 
 pub fn Quantity.neg(self) -> Quantity {
   claim every name: Text { result.depends_on(name) == @depends_on(name) }
+  claim result.moments.known() == @moments.known()
   claim result.mean().equals(@mean().value().negated()) and result.variance() == @variance()
   claim every x: Rational {
     if @range.holds(x) { result.range.holds(x.negated()) }
@@ -167,6 +170,7 @@ pub fn Quantity.neg(self) -> Quantity {
 pub fn Quantity.mul(self, other: Quantity) -> Quantity fails Problem {
   claim succeeds == are_independent(self, other)
   claim if succeeds { result.has_sources_of(self, other) }
+  claim if succeeds { result.knows_what_both_do(self, other) }
   claim if succeeds { result.mean().is_product(@mean(), other.mean()) }
   claim if succeeds {
     result.variance().equals(formulas.variance_of_product(@moments, other.moments))
@@ -185,6 +189,7 @@ pub fn Quantity.mul(self, other: Quantity) -> Quantity fails Problem {
 // The quantity times a fixed number. To add a value to itself, scale it by 2.
 pub fn Quantity.scaled(self, factor: Fraction) -> Quantity {
   claim every name: Text { result.depends_on(name) == @depends_on(name) }
+  claim result.moments.knows_just(@moments.known())
   claim result.mean().is_product(@mean(), factor)
   claim result.variance().equals(@variance().value().times(factor.value().squared()))
   claim every x: Rational {
@@ -204,6 +209,7 @@ pub fn Quantity.scaled(self, factor: Fraction) -> Quantity {
 fn Quantity.independent_product(self, other: Quantity) -> Quantity {
   proved require are_independent(self, other)
   claim result.has_sources_of(self, other)
+  claim result.knows_what_both_do(self, other)
   claim result.mean().is_product(@mean(), other.mean())
   claim result.variance().equals(formulas.variance_of_product(@moments, other.moments))
   claim every x: Rational, y: Rational {
@@ -228,6 +234,7 @@ fn Quantity.independent_product(self, other: Quantity) -> Quantity {
 pub fn Quantity.random_sum(count: Quantity, term: Quantity) -> Quantity fails Problem {
   claim succeeds == (are_independent(count, term) and count.range.is_count())
   claim if succeeds { result.has_sources_of(count, term) }
+  claim if succeeds { result.knows_what_both_do(count, term) }
   claim if succeeds { result.mean().is_product(count.mean(), term.mean()) }
   claim if succeeds {
     result.variance().equals(formulas.variance_of_random_sum(count.moments, term.moments))
@@ -275,6 +282,10 @@ pub fn Quantity.mixture(name: Str, branches: [Branch]) -> Quantity fails Problem
     every each: Text {
       result.depends_on(each) == (each == name or any_depends_on(branches, each))
     }
+  }
+
+  claim if succeeds {
+    result.moments.knows_just(formulas.fewest_known(components_of(branches)))
   }
 
   claim if succeeds { holds_branches(result.range, branches) }
@@ -342,6 +353,11 @@ pub spec fn Quantity.has_sources_of(self, a: Quantity, b: Quantity) -> Bool {
   every name: Text {
     @depends_on(name) == (a.depends_on(name) or b.depends_on(name))
   }
+}
+
+// Whether no moment was guessed, and none was lost.
+pub spec fn Quantity.knows_what_both_do(self, a: Quantity, b: Quantity) -> Bool {
+  @moments.knows_just(min(a.moments.known(), b.moments.known()))
 }
 
 pub spec fn any_depends_on(branches: [Branch], name: Text) -> Bool {

@@ -13,6 +13,8 @@ pub type Moments {
   pub readonly fourth: Fraction?,
 }
   claim @variance.top() >= 0
+  // `about` would take a fourth moment for the third if that were missing.
+  claim if @fourth is not none { @third is not none }
 
 pub Moments is Equal
 
@@ -25,6 +27,7 @@ pub fn Moments.new(
   claim if variance.top() < 0 { fails :negative_variance }
   claim if variance.top() >= 0 and third is none and fourth is none { succeeds }
   claim if succeeds { result.mean == mean and result.variance == variance }
+  claim if succeeds and variance.top() > 0 { result.third == third and result.fourth == fourth }
 
   if variance.is_negative() { fail Problem.negative_variance }
   if third is none and fourth is not none { fail Problem.wrong_moment_count }
@@ -81,7 +84,13 @@ internal fn assemble(
   fourth: Fraction?,
 ) -> Moments {
   proved require variance.top() >= 0
+  proved require if fourth is not none { third is not none }
   claim result.mean == mean and result.variance == variance
+  claim if variance.top() > 0 {
+    result.third == third and result.fourth == fourth
+  } else {
+    result.known() == 4
+  }
 
   if variance.is_zero() {
     return Moments { mean, variance, third: Fraction(0), fourth: Fraction(0) }
@@ -99,6 +108,8 @@ pub fn Moments.powers(self) -> List<Fraction> { copy @about(Fraction(0))[1..] }
 
 // Returns the known averages of the powers of X - center, starting with the power 0.
 internal fn Moments.about(self, center: Fraction) -> List<Fraction> {
+  claim result.size == @known() + 1
+
   var central: List<Fraction> = [Fraction(1), Fraction(0), @variance]
   if @third is some(third) { central.push(third) }
   if @fourth is some(fourth) { central.push(fourth) }
@@ -121,4 +132,16 @@ pub fn Moments.skewness(self) -> F64? {
 // doesn't vary.
 pub fn Moments.kurtosis(self) -> Fraction? {
   if @variance.is_zero() { none } else { (try @fourth).div(@variance.squared()) }
+}
+
+// The claims are written in terms of these definitions.
+
+// How many of the four moments are known.
+pub spec fn Moments.known(self) -> Int {
+  if @fourth is not none { 4 } else if @third is not none { 3 } else { 2 }
+}
+
+// Whether just this many moments are known, or all of them if the quantity doesn't vary.
+pub spec fn Moments.knows_just(self, count: Int) -> Bool {
+  @known() == if @variance.top() == 0 { 4 } else { count }
 }
