@@ -49,8 +49,11 @@ internal fn estimate(moments: Moments, range: Range, chance: Fraction) -> Estima
     return Estimate { value, method, is_adjusted: false }
   }
 
-  // The guarantees always allow the mean, and allow less and less on the way out from it.
-  nearest = curves.last_where(mean, value, x => is_allowed(x, moments, range, chance))
+  // The guarantees always allow the exact mean, and allow less and less on the way out from it. So
+  // if they allow any float, they allow one beside the mean, though it may not be the nearest.
+  beside = [mean, mean.nextafter(F64.max_value()), mean.nextafter(-F64.max_value())]
+  start = beside.first_where(x => is_allowed(x, moments, range, chance)) else mean
+  nearest = curves.last_where(start, value, x => is_allowed(x, moments, range, chance))
   Estimate { value: nearest, method, is_adjusted: nearest != value }
 }
 

@@ -1,5 +1,5 @@
 import moments { Estimate, Fraction, Moments, Quantity, Range }
-import ./model { Descriptions, Rows, Steps, build }
+import ./model { Descriptions, Rows, Steps, Value, Weight, build }
 
 fn shaped(skewness: Fraction?, kurtosis: Fraction?, range: Range = Range {}) -> Quantity {
   Quantity.from_moments(
@@ -15,6 +15,11 @@ fn percentile(quantity: Quantity, percent: Int) -> Estimate {
 
 fn exact(value: F64) -> Fraction {
   Fraction.from_float(value) else panic("an estimate is finite")
+}
+
+fn is_allowed(quantity: Quantity, value: F64, percent: Int) -> Bool {
+  not quantity.chance_at_most(exact(value)).at_most.is_below(Fraction(percent, 100))
+    and not quantity.chance_at_least(exact(value)).at_most.is_below(Fraction(100 - percent, 100))
 }
 
 test "an estimate says which curve it came from" {
@@ -52,8 +57,7 @@ test "estimates rise with the chance, and never contradict a guarantee" (
     value = percentile(quantity, percent).value
     expect value >= last
     last = value
-    expect not quantity.chance_at_most(exact(value)).at_most.is_below(Fraction(percent, 100))
-    expect not quantity.chance_at_least(exact(value)).at_most.is_below(Fraction(100 - percent, 100))
+    expect is_allowed(quantity, value, percent)
   }
 }
 
@@ -83,4 +87,30 @@ test "what can't be estimated is refused" {
   expect percentile(quantity, each(-1, 0, 100, 9500)) fails :chance_out_of_range
   expect quantity.approximate_percentile(exact(1e-200).squared()) fails :chance_out_of_range
   expect percentile(quantity.scaled(exact(each(1e307, 1e308))), 99) fails :too_large_for_float
+}
+
+test "an estimate is allowed even if the float nearest to the mean isn't" {
+  // The nearest float is just below a third, and so it's out of the range.
+  rare = Quantity.poisson("rare", exact(1e-18)).add(Quantity.constant(Fraction(1, 3)))
+  (quantity, percent) = if each(true, false) { (rare, 99) } else { (rare.neg(), 1) }
+  estimate = percentile(quantity, percent)
+  expect is_allowed(quantity, estimate.value, percent) and estimate.is_adjusted
+}
+
+type Rarity = Int where 10 <= it <= 40
+
+test "a rare event's estimate is allowed, unless no float is" (
+  top: Value,
+  bottom: Weight,
+  rarity: Rarity,
+) {
+  rare = Quantity.poisson("rare", exact(0.1.powi(rarity))).scaled(Fraction(each(-1, 1)))
+  quantity = rare.add(Quantity.constant(Fraction(top, bottom)))
+  mean = quantity.mean().to_float() else panic("the mean is small")
+  for percent in [1, 50, 99] {
+    value = percentile(quantity, percent).value
+    if is_allowed(quantity, value, percent) { continue }
+    expect value == mean
+    expect [-100.0, 100.0].all(side => not is_allowed(quantity, mean.nextafter(side), percent))
+  }
 }
