@@ -17,6 +17,9 @@ pub data Breakdown {
 }
 
 internal fn break_down(variance: Fraction, sources: Sources) -> Breakdown {
+  proved require variance.top() >= 0
+  claim every input in result.inputs { input.variance.top() >= 0 and input.share.top() >= 0 }
+
   var inputs = List<Contribution>(), joint = variance
   for source, part in sources.parts {
     inputs.push(Contribution { source, variance: part, share: share_of(part, variance) })

@@ -6,6 +6,7 @@ part proofs/variances
 import ./fraction { Fraction, restate }
 import ./powers
 import ./problem { Problem }
+import ./proofs/order
 import ./rational { Rational, whole }
 import ./summary { Moments, assemble }
 

@@ -93,7 +93,11 @@ pub fn Quantity.variance(self) -> Fraction {
 }
 
 // What each input contributes to the variance.
-pub fn Quantity.breakdown(self) -> Breakdown { break_down(@variance(), @sources) }
+pub fn Quantity.breakdown(self) -> Breakdown {
+  claim every input in result.inputs { input.variance.top() >= 0 and input.share.top() >= 0 }
+
+  break_down(@variance(), @sources)
+}
 
 // A guaranteed limit on the chance that the quantity is `threshold` or more.
 pub fn Quantity.chance_at_least(self, threshold: Fraction) -> Guarantee {
@@ -254,16 +258,13 @@ pub fn Quantity.random_sum(count: Quantity, term: Quantity) -> Quantity fails Pr
 
   refuse_shared(count.sources, term.sources)
   if not count.range.is_count() { fail Problem.not_a_count }
+  moments = formulas.random_sum(count.moments, term.moments)
   var sources = Sources.empty()
   sources.add_all(count.sources, term.mean().squared())
   sources.add_all(term.sources, count.mean())
 
   // The sum is extreme when every term is, so it has the limits of a product.
-  Quantity {
-    moments: formulas.random_sum(count.moments, term.moments),
-    range: count.range.product(term.range),
-    sources,
-  }
+  Quantity { moments, range: count.range.product(term.range), sources }
 }
 
 // One of the branches, chosen at random. The choice is an input too, called `name`, and it has to
@@ -298,6 +299,7 @@ pub fn Quantity.mixture(name: Str, branches: [Branch]) -> Quantity fails Problem
   var components = List<formulas.Component>(), range: Range? = none, within = Fraction(0)
   for at, Branch { quantity, chance } in branches {
     invariant components == components_of(branches[..at])
+    invariant within.equals(formulas.variance_within(components))
     invariant if range is some(so_far) {
       holds_branches(so_far, branches[..at])
     } else {
@@ -312,11 +314,13 @@ pub fn Quantity.mixture(name: Str, branches: [Branch]) -> Quantity fails Problem
 
   // The choice causes the variance that isn't within the branches.
   moments = formulas.mixture(components)
+  proof formulas.within_is_a_part(within, moments.variance, components)
   sources.add(name, moments.variance.sub(within))
   Quantity { moments, range: range else panic("chances that add up to 1 aren't all 0"), sources }
 }
 
 fn sources_of(branches: [Branch]) -> Sources {
+  proved require every branch in branches { branch.chance.top() >= 0 }
   claim every name: Text { result.has(name) == any_depends_on(branches, name) }
 
   var sources = Sources.empty()

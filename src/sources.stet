@@ -4,6 +4,7 @@ import ./fraction { Fraction }
 
 // An input stays here even if its part is 0, since the quantity can still depend on it.
 internal type Sources { internal readonly parts: Map<Text, Fraction> = Map() }
+  claim every _, part in @parts { part.top() >= 0 }
 
 internal fn Sources.empty() -> Sources {
   claim every name: Text { not result.has(name) }
@@ -28,6 +29,7 @@ internal fn Sources.shared_with(self, other: Sources) -> Text? {
 }
 
 internal fn Sources.add(edit self, name: Str, part: Fraction) {
+  proved require part.top() >= 0
   claim every each: Text { @has(each) == ((old self).has(each) or each == name) }
 
   @parts[name] = if @parts.get(name) is some(earlier) { earlier.add(part) } else { part }
@@ -35,6 +37,7 @@ internal fn Sources.add(edit self, name: Str, part: Fraction) {
 
 // Adds each of the other's inputs, with its part multiplied by `factor`.
 internal fn Sources.add_all(edit self, other: Sources, factor: Fraction) {
+  proved require factor.top() >= 0
   claim every name: Text { @has(name) == ((old self).has(name) or other.has(name)) }
 
   for name, part in other.parts { @add(name, part.mul(factor)) }

@@ -1,5 +1,5 @@
 import moments { Fraction, Quantity, Range }
-import ./model { Descriptions, Rows, Step, Steps, average, build, powers_of }
+import ./model { Counts, Descriptions, Rows, Step, Steps, Table, Weight, average, build, powers_of }
 
 test "every combination has the moments and the limits of its outcomes" (
   start: Rows,
@@ -39,8 +39,12 @@ test "a combination of partly known inputs has all that follows from them, and n
   expect Quantity.from_moments("again", moments, range).range == range
 }
 
-test "the contributions add up to the variance, and none is negative" (start: Rows, steps: Steps) {
-  quantity = build(start, steps).quantity
+test "the contributions add up to the variance, and none is negative" (
+  start: Rows,
+  steps: Steps,
+  descriptions: Descriptions,
+) {
+  quantity = build(start, steps, descriptions[..each(0, 4)]).quantity
   split = quantity.breakdown()
   var total = split.joint_variance, shares = split.joint_share
   for part in split.inputs {
@@ -68,6 +72,45 @@ test "in sums and products, an input contributes the variance that knowing it wo
     explained = explained.add(mean_if_known.sub(mean).squared().mul(Fraction(row.1, total_weight)))
   }
 
-  expect both.quantity.breakdown().inputs.first_where(part => part.source == "start")?.variance
-    == explained
+  expect part_of(both.quantity, "start") == explained
+}
+
+fn part_of(quantity: Quantity, name: Str) -> Fraction? {
+  quantity.breakdown().inputs.first_where(part => part.source == name)?.variance
+}
+
+fn variance_of(chances: Table) -> Fraction {
+  mean = average(chances, x => x)
+  average(chances, x => x.sub(mean).mul(x.sub(mean)))
+}
+
+test "a count contributes the variance that knowing it would remove, and its terms the rest" (
+  start: Rows,
+  counts: Counts,
+) {
+  both = build(start, [:repeat(counts)])
+  total_weight = counts.sum(((_, weight)) => Int(weight))
+  var left = Fraction(0)
+  for row in counts {
+    left = left.add(
+      variance_of(build(start, [:repeat([row])]).chances).mul(Fraction(row.1, total_weight))
+    )
+  }
+
+  expect part_of(both.quantity, "input 0") == variance_of(both.chances).sub(left)
+  expect part_of(both.quantity, "start") == left
+}
+
+test "a choice contributes the variance that knowing it would remove, and its branches the rest" (
+  first: Rows,
+  second: Rows,
+  weight: Weight,
+) {
+  both = build(first, [:mix_with(second, weight)])
+  of_first = variance_of(build(first, []).chances).mul(Fraction(weight, 21))
+  of_second = variance_of(build(second, []).chances).mul(Fraction(21 - weight, 21))
+  expect part_of(both.quantity, "input 0 choice")
+    == variance_of(both.chances).sub(of_first).sub(of_second)
+  expect part_of(both.quantity, "start") == of_first
+    and part_of(both.quantity, "input 0") == of_second
 }

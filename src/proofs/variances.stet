@@ -28,3 +28,45 @@ proof fn multiples_agree(x: Rational, j: Int, y: Rational, k: Int, top: Int, bot
   require x.top == top * j, x.bottom == bottom * j, y.top == top * k, y.bottom == bottom * k
   claim x.is_same(y)
 }
+
+// The average of the components' own variances.
+internal spec fn variance_within(components: [Component]) -> Rational {
+  Component { chance, moments } = components.last() else return whole(0)
+  variance_within(components[..components.size - 1])
+    .plus(chance.value().times(moments.variance.value()))
+}
+
+proof fn spread_covers_within(components: [Component], center: Rational) {
+  claim variance_within(components).is_at_most(spread_around(components, center))
+  decreases components.size
+
+  if components.size == 0 { return }
+  (earlier, last) = (components[..components.size - 1], components[components.size - 1])
+  spread_covers_within(earlier, center)
+  (chance, own) = (last.chance.value(), last.moments.variance.value())
+  distance = last.moments.mean.value().minus(center)
+  square_adds(own, distance)
+  spread = own.plus(distance.squared())
+  order.factor_keeps_order(own, spread, chance)
+  order.sums_keep_order(
+    variance_within(earlier),
+    chance.times(own),
+    spread_around(earlier, center),
+    chance.times(spread),
+  )
+}
+
+proof fn square_adds(x: Rational, y: Rational) { claim x.is_at_most(x.plus(y.squared())) }
+
+// So what a mixture's choice contributes isn't negative.
+internal proof fn within_is_a_part(within: Fraction, variance: Fraction, components: [Component]) {
+  require within.equals(variance_within(components)),
+    variance.equals(variance_of_mixture(components))
+  claim within.is_at_most(variance)
+
+  unfold within.equals(variance_within(components))
+  unfold variance.equals(variance_of_mixture(components))
+  spread_covers_within(components, mean_of_mixture(components))
+  order.chain(within.value(), variance_within(components), variance_of_mixture(components))
+  order.chain(within.value(), variance_of_mixture(components), variance.value())
+}
