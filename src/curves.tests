@@ -42,3 +42,24 @@ test "Cornish and Fisher's correction matches its usual form" {
     - skewness * skewness * (2.0 * z * z * z - 5.0 * z) / 36.0
   expect cornish_fisher_score(0.01, skewness, excess).is_near(usual, 1e-12)
 }
+
+test "Cornish and Fisher's curve is used just where it always rises" {
+  (skewness, excess) = (F64(each(-7..=7)) / 5.0, F64(each(0..=15)) / 5.0 - 0.01)
+  cubic = cornish_fisher_cubic(skewness, excess)
+  rises = (List.filled_by(4001, i => F64(i - 2000) / 10.0)).all(
+    z => cubic[1] + 2.0 * cubic[2] * z + 3.0 * cubic[3] * z * z > 0.0
+  )
+  expect suits_cornish_fisher(skewness, excess) == rises
+}
+
+test "a slight skew moves a normal score by its first correction" {
+  skewness = each(1e-3, -1e-3, 1e-9, 1e-200)
+  z = normal_score(0.01)
+  expect gamma_score(0.01, skewness).is_near(z + skewness * (z * z - 1.0) / 6.0, 1e-6)
+}
+
+test "Wilson and Hilferty's cube matches its usual form" {
+  (z, skewness) = (3.0, 0.04)
+  usual = 2.0 / skewness * ((1.0 + skewness * z / 6.0 - skewness * skewness / 36.0).powi(3) - 1.0)
+  expect wilson_hilferty(z, skewness).is_near(usual, 1e-12)
+}

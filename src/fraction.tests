@@ -28,6 +28,13 @@ test "floor and ceil round down and up" (top: i16, bottom: Divisor) {
   expect fraction.is_whole() == (Int(top) % bottom == 0)
 }
 
+test "a root is rounded down" (top: u16, bottom: Divisor) {
+  fraction = Fraction(top, Int(bottom).abs())
+  root = fraction.floor_sqrt()
+  expect root.is_whole() and not fraction.is_below(root.squared())
+  expect fraction.is_below(root.add(Fraction(1)).squared())
+}
+
 test "fractions are ordered by value" {
   expect Fraction(2, 7).is_below(Fraction(1, 3)) and not Fraction(1, 3).is_below(Fraction(2, 6))
   expect Fraction(-1, 2).min(Fraction(-1, 3)) == Fraction(-1, 2)
@@ -48,7 +55,7 @@ test "other text isn't a fraction" {
 
 test "a fraction reads back from its text" (top: Int, bottom: Divisor) {
   fraction = Fraction(top, bottom)
-  expect Fraction.parse("{fraction}") == fraction
+  expect Fraction.parse("{fraction}") == fraction and Fraction.read("{fraction}") == fraction
 }
 
 test "a decimal is rounded as asked" {

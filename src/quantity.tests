@@ -224,3 +224,19 @@ test "whole values get whole limits" {
   time = Range { low: Fraction(-1, 2), high: Fraction(9, 2) }
   expect input("time", 2, 1, time).range == time
 }
+
+test "a Poisson count has the moments of its outcomes" {
+  // These are the Touchard polynomials.
+  mean = each(1, 2, 7, 1000)
+  (square, cube) = (mean.pow(2), mean.pow(3))
+  expect Quantity.poisson("jobs", Fraction(mean)).moments.powers() == wholes([
+    mean,
+    square + mean,
+    cube + 3 * square + mean,
+    mean.pow(4) + 6 * cube + 7 * square + mean,
+  ])
+}
+
+test "a Poisson count may have any mean that isn't negative" (top: u16, bottom: u8) {
+  expect Quantity.poisson("jobs", Fraction(top, Int(bottom) + 1)).range == Range.count()
+}

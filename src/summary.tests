@@ -54,3 +54,7 @@ test "the deviation is found even if the variance is too large for a float" {
   expect Moments.from_shape(Fraction(0), deviation).deviation() == 1e300
   expect Moments.from_shape(Fraction(0), deviation.squared()).deviation() is none
 }
+
+test "a deviation of 0 is a quantity that doesn't vary" {
+  expect Moments.from_shape(Fraction(2), Fraction(0)) == Moments(Fraction(2), Fraction(0))
+}

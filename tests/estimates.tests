@@ -34,6 +34,12 @@ test "an estimate says which curve it came from" {
     == "about 35.6 (Cornish-Fisher approximation)"
 }
 
+test "Cornish-Fisher is used up to a kurtosis of 6" {
+  expect percentile(shaped(Fraction(1), Fraction(6)), 99).method == :cornish_fisher
+  expect percentile(shaped(Fraction(1), Fraction(601, 100)), 99).method == :shifted_gamma
+  expect percentile(shaped(Fraction(0), Fraction(601, 100)), 99).method == :normal
+}
+
 test "a printed estimate keeps its whole part, and shows no rounding error" {
   large = Quantity.from_moments("x", Moments(Fraction(1_000_000), Fraction(100)))
   expect "{percentile(large, 95)}" == "about 1000016 (normal approximation)"
@@ -84,9 +90,14 @@ test "an extreme skew still gives an estimate in the range" {
 
 test "what can't be estimated is refused" {
   quantity = shaped(none, none)
-  expect percentile(quantity, each(-1, 0, 100, 9500)) fails :chance_out_of_range
+  expect percentile(quantity, each(-1, 0, 100, 101, 9500)) fails :chance_out_of_range
   expect quantity.approximate_percentile(exact(1e-200).squared()) fails :chance_out_of_range
   expect percentile(quantity.scaled(exact(each(1e307, 1e308))), 99) fails :too_large_for_float
+
+  huge = exact(1e200).squared()
+  wide = Quantity.from_moments("wide", Moments.from_shape(Fraction(0), huge))
+  expect percentile(wide, 99) fails :too_large_for_float
+  expect percentile(shaped(huge, none), 99) fails :too_large_for_float
 }
 
 test "an estimate is allowed even if the float nearest to the mean isn't" {
