@@ -3,7 +3,6 @@
 part proofs/arithmetic
 
 import big { Integer }
-import ./proofs/ratios { through }
 import ./rational { Rational }
 
 // The significant bits of an F64.

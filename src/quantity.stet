@@ -7,7 +7,7 @@ import ./formulas
 import ./fraction { Fraction, products_agree, restate, sums_agree }
 import ./percentiles { Estimate }
 import ./problem { Problem }
-import ./range { Range, are_draws, product_holds, random_sum_holds }
+import ./range { Range, are_draws, random_sum_holds }
 import ./rational { Rational, total, whole }
 import ./sources { Sources }
 import ./summary { Moments }
@@ -62,9 +62,7 @@ pub fn Quantity.from_outcomes(name: Str, outcomes: [Outcome]) -> Quantity fails 
   }
 
   var branches = List<Branch>()
-  for at, Outcome { value, chance } in outcomes {
-    invariant are_rows_of(branches, outcomes[..at])
-
+  for Outcome { value, chance } in outcomes {
     branches.push(Branch { quantity: Quantity.constant(value), chance })
   }
 
@@ -218,8 +216,6 @@ fn Quantity.independent_product(self, other: Quantity) -> Quantity {
   claim result.variance().equals(formulas.variance_of_product(@moments, other.moments))
   claim every x: Rational, y: Rational {
     if @range.holds(x) and other.range.holds(y) { result.range.holds(x.times(y)) }
-  } by {
-    product_holds(result.range, @range, other.range, x, y)
   }
 
   var sources = Sources.empty()

@@ -94,8 +94,6 @@ internal fn Range.negated(self) -> Range {
 
   claim every x: Rational {
     if @holds(x) { result.holds(x.negated()) }
-  } by {
-    if @is_whole { order.negative_is_whole(x) }
   }
 
   Range { low: @high?.neg(), high: @low?.neg(), is_whole: @is_whole }
@@ -178,6 +176,8 @@ fn higher(a: Fraction?, b: Fraction?) -> Fraction? {
   first = a else return b
   second = b else return a
   highest = first.max(second)
+
+  // Whatever is under either of them is under the higher one.
   proof highest_rises(first, highest)
   proof highest_rises(second, highest)
   highest
@@ -187,9 +187,6 @@ fn higher(a: Fraction?, b: Fraction?) -> Fraction? {
 internal fn Range.union(self, other: Range) -> Range {
   claim every x: Rational {
     if @holds(x) or other.holds(x) { result.holds(x) }
-  } by {
-    wider_holds(result, self, x)
-    wider_holds(result, other, x)
   }
 
   Range {

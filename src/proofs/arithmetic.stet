@@ -7,10 +7,6 @@ part of fraction
 internal proof fn restate(a: Fraction, x: Rational, y: Rational) {
   require a.equals(x), x.is_same(y)
   claim a.equals(y)
-
-  unfold a.equals(x)
-  unfold a.equals(y)
-  through(a.top(), a.bottom(), x.top, x.bottom, y.top, y.bottom)
 }
 
 internal proof fn sums_agree(a: Rational, b: Rational, x: Rational, y: Rational) {
@@ -47,9 +43,6 @@ proof fn difference_equals(
   about difference.is_difference(a, b), a.equals(x), b.equals(y)
   claim difference.equals(x.minus(y))
 
-  unfold a.equals(x)
-  unfold b.equals(y)
-  sums_agree(a.value(), b.value().negated(), x, y.negated())
   restate(difference, a.value().minus(b.value()), x.minus(y))
 }
 
@@ -59,10 +52,7 @@ proof fn product_equals(product: Fraction, a: Fraction, b: Fraction, x: Rational
   about product.is_product(a, b), a.equals(x), b.equals(y)
   claim product.equals(x.times(y))
 
-  unfold a.equals(x)
-  unfold b.equals(y)
   products_agree(a.value(), b.value(), x, y)
-  restate(product, a.value().times(b.value()), x.times(y))
 }
 
 proof fn signs_agree(a: Fraction, x: Rational) {
@@ -70,6 +60,4 @@ proof fn signs_agree(a: Fraction, x: Rational) {
 
   about a.equals(x)
   claim (a.top() == 0) == (x.top == 0) and (a.top() > 0) == (x.top > 0)
-
-  unfold a.equals(x)
 }

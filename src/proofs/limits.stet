@@ -29,34 +29,12 @@ spec fn is_sum_of_limits(sum: Fraction?, a: Fraction?, b: Fraction?) -> Bool {
   }
 }
 
-// Whether `wide` goes at least as far as `narrow` at both ends.
-spec fn reaches_past(wide: Range, narrow: Range) -> Bool {
-  (if wide.low is some(low) { narrow.low is some(inner) and low.is_at_most(inner) })
-    and (if wide.high is some(high) { narrow.high is some(inner) and inner.is_at_most(high) })
-    and (if wide.is_whole { narrow.is_whole })
-}
-
-proof fn wider_holds(wide: Range, narrow: Range, x: Rational) {
-  require reaches_past(wide, narrow)
-  claim if narrow.holds(x) { wide.holds(x) }
-
-  if not narrow.holds(x) { return }
-  if (wide.low, narrow.low) is (some(low), some(inner)) {
-    order.chain(low.value(), inner.value(), x)
-  }
-
-  if (wide.high, narrow.high) is (some(high), some(inner)) {
-    order.chain(x, inner.value(), high.value())
-  }
-}
-
 // Rounding a limit inward passes no whole number.
 proof fn floor_holds(limit: Fraction, floor: Fraction, x: Rational) {
   require floor.is_floor_of(limit), x.is_whole()
   claim x.is_at_most(floor.value()) == x.is_at_most(limit.value())
 
   number = x.top / x.bottom
-  prove x.top == number * x.bottom
   prove x.is_at_most(floor.value()) == (number <= floor.top())
   prove x.is_at_most(limit.value()) == (number * limit.bottom() <= limit.top())
 }
@@ -66,7 +44,6 @@ proof fn ceiling_holds(limit: Fraction, ceiling: Fraction, x: Rational) {
   claim ceiling.value().is_at_most(x) == limit.value().is_at_most(x)
 
   number = x.top / x.bottom
-  prove x.top == number * x.bottom
   prove ceiling.value().is_at_most(x) == (ceiling.top() <= number)
   prove limit.value().is_at_most(x) == (limit.top() <= number * limit.bottom())
 }

@@ -10,28 +10,11 @@ pub proof fn chain(x: Rational, y: Rational, z: Rational) {
 pub proof fn sums_keep_order(a: Rational, b: Rational, x: Rational, y: Rational) {
   require a.is_at_most(x), b.is_at_most(y)
   claim a.plus(b).is_at_most(x.plus(y))
-
-  prove (x.top * a.bottom - a.top * x.bottom) * (b.bottom * y.bottom) >= 0
-  prove (y.top * b.bottom - b.top * y.bottom) * (a.bottom * x.bottom) >= 0
-}
-
-pub proof fn multiple_is_whole(x: Rational, number: Int) {
-  require x.top == number * x.bottom
-  claim x.is_whole()
 }
 
 pub proof fn sum_is_whole(x: Rational, y: Rational) {
   require x.is_whole(), y.is_whole()
   claim x.plus(y).is_whole()
-
-  multiple_is_whole(x.plus(y), x.top / x.bottom + y.top / y.bottom)
-}
-
-pub proof fn negative_is_whole(x: Rational) {
-  require x.is_whole()
-  claim x.negated().is_whole()
-
-  multiple_is_whole(x.negated(), -(x.top / x.bottom))
 }
 
 // A negative factor turns the order around.
@@ -41,12 +24,4 @@ pub proof fn factor_keeps_order(x: Rational, y: Rational, factor: Rational) {
   claim x.times(factor).is_at_most(y.times(factor)) and factor.times(x).is_at_most(factor.times(y))
 
   prove (y.top * x.bottom - x.top * y.bottom) * factor.top >= 0
-  prove (y.top * x.bottom - x.top * y.bottom) * factor.top * factor.bottom >= 0
-}
-
-pub proof fn product_is_whole(x: Rational, y: Rational) {
-  require x.is_whole(), y.is_whole()
-  claim x.times(y).is_whole()
-
-  multiple_is_whole(x.times(y), (x.top / x.bottom) * (y.top / y.bottom))
 }

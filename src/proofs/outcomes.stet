@@ -13,7 +13,7 @@ spec fn are_rows_of(branches: [Branch], outcomes: [Outcome]) -> Bool {
 
 proof fn zero_adds_nothing(x: Rational, y: Rational, zero: Rational) {
   require x.is_same(y), zero.top == 0
-  claim x.is_same(y.plus(zero)) and zero.plus(x).is_same(y)
+  claim zero.plus(x).is_same(y)
 }
 
 proof fn means_agree(outcomes: [Outcome], branches: [Branch]) {
@@ -27,18 +27,15 @@ proof fn means_agree(outcomes: [Outcome], branches: [Branch]) {
   x = formulas.mean_of_mixture(components_of(branches[..last]))
   y = mean_of_table(outcomes[..last])
   term = outcomes[last].chance.value().times(outcomes[last].value.value())
-  if outcomes[last].chance.top() == 0 {
-    zero_adds_nothing(x, y, term)
-  } else {
-    sums_agree(x, term, y, term)
-  }
+
+  // The mixture leaves out a row that never happens, and in the table it adds 0.
+  if outcomes[last].chance.top() != 0 { sums_agree(x, term, y, term) }
 }
 
 proof fn squares_agree(zero: Rational, value: Rational, a: Rational, b: Rational) {
   require a.is_same(b), zero.top == 0
   claim zero.plus(value.minus(a).squared()).is_same(value.minus(b).squared())
 
-  sums_agree(value, a.negated(), value, b.negated())
   products_agree(value.minus(a), value.minus(a), value.minus(b), value.minus(b))
   zero_adds_nothing(value.minus(a).squared(), value.minus(b).squared(), zero)
 }
@@ -58,9 +55,7 @@ proof fn spreads_agree(outcomes: [Outcome], branches: [Branch], a: Rational, b: 
   y = spread_of_table(outcomes[..last], b)
   (value, chance) = (outcomes[last].value.value(), outcomes[last].chance.value())
   square = value.minus(b).squared()
-  if chance.top == 0 {
-    zero_adds_nothing(x, y, chance.times(square))
-  } else {
+  if chance.top != 0 {
     zero = branches[last].quantity.moments.variance.value()
     spread = zero.plus(value.minus(a).squared())
     squares_agree(zero, value, a, b)
@@ -82,5 +77,4 @@ proof fn table_is_a_mixture(moments: Moments, outcomes: [Outcome], branches: [Br
   means_agree(outcomes, branches)
   restate(moments.mean, mixed_mean, mean)
   spreads_agree(outcomes, branches, mixed_mean, mean)
-  restate(moments.variance, mixed_variance, spread_of_table(outcomes, mean))
 }

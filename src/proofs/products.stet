@@ -53,7 +53,6 @@ proof fn product_is_topped(highest: Rational, a: Range, b: Range, x: Rational, y
   if end is some(limit) {
     edge_is_topped(highest, a, b, limit, y)
     order.factor_keeps_order(x, limit.value(), y)
-    order.chain(x.times(y), limit.value().times(y), highest)
   }
 }
 
@@ -62,16 +61,7 @@ proof fn highest_rises(earlier: Fraction, highest: Fraction) {
   require earlier.is_at_most(highest)
   claim every x: Rational {
     if x.is_at_most(earlier.value()) { x.is_at_most(highest.value()) }
-  } by {
-    order.chain(x, earlier.value(), highest.value())
   }
-}
-
-internal proof fn product_holds(product: Range, a: Range, b: Range, x: Rational, y: Rational) {
-  require product.covers_products(a, b)
-  claim if a.holds(x) and b.holds(y) { product.holds(x.times(y)) }
-
-  if a.holds(x) and b.holds(y) and product.is_whole { order.product_is_whole(x, y) }
 }
 
 // Each term is within the limits, so n of them are within n times the limits.
@@ -100,16 +90,11 @@ proof fn total_is_limited(term: Range, terms: [Rational]) {
     order.sums_keep_order(total(earlier), last, fewer, high.value())
     order.chain(total(terms), fewer.plus(high.value()), count.times(high.value()))
   }
-
-  if term.is_whole { order.sum_is_whole(total(earlier), last) }
 }
 
 proof fn same_is_enclosed(range: Range, x: Rational, y: Rational) {
   require range.encloses(x), x.is_same(y)
   claim range.encloses(y)
-
-  if range.low is some(low) { order.chain(low.value(), x, y) }
-  if range.high is some(high) { order.chain(y, x, high.value()) }
 }
 
 // A sum is its number of terms times their average, which is between the term's limits. With no

@@ -17,7 +17,7 @@ pub proof fn ratio_sign(a: Fraction, top: Int, bottom: Int) {
   claim (a.top() > 0) == (top > 0) and (a.top() == 0) == (top == 0) and bottom > 0
 }
 
-pub proof fn through(r: Int, rb: Int, middle: Int, middle_bottom: Int, top: Int, bottom: Int) {
+proof fn through(r: Int, rb: Int, middle: Int, middle_bottom: Int, top: Int, bottom: Int) {
   require middle_bottom > 0,
     r * middle_bottom == middle * rb,
     middle * bottom == top * middle_bottom

@@ -21,7 +21,6 @@ proof fn product_variance_holds(
     - m.top * n.top * v.bottom * w.bottom
   bottom = m.bottom * v.bottom * n.bottom * w.bottom
   multiples_agree(worked, w.bottom, claimed, m.bottom * n.bottom, top, bottom)
-  restate(variance, worked, claimed)
 }
 
 proof fn multiples_agree(x: Rational, j: Int, y: Rational, k: Int, top: Int, bottom: Int) {
@@ -64,9 +63,7 @@ internal proof fn within_is_a_part(within: Fraction, variance: Fraction, compone
     variance.equals(variance_of_mixture(components))
   claim within.is_at_most(variance)
 
-  unfold within.equals(variance_within(components))
   unfold variance.equals(variance_of_mixture(components))
   spread_covers_within(components, mean_of_mixture(components))
   order.chain(within.value(), variance_within(components), variance_of_mixture(components))
-  order.chain(within.value(), variance_of_mixture(components), variance.value())
 }
