@@ -18,6 +18,13 @@ pub fn Range.non_negative() -> Range { Range { low: Fraction(0) } }
 pub fn Range.count() -> Range { Range { low: Fraction(0), is_whole: true } }
 
 internal fn Range.is_count(self) -> Bool {
+  claim result == (@is_whole and @low is some(low) and low.top() >= 0)
+  claim if result {
+    every x: Rational {
+      if @holds(x) { x.is_whole() and x.top >= 0 }
+    }
+  }
+
   @is_whole and @low is some(low) and not low.is_negative()
 }
 
