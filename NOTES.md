@@ -18,6 +18,7 @@
 - A result's third or fourth moment is unknown if that of an input is. A quantity that doesn't vary has them all.
 - Moments that no quantity has are rejected, and so are ones that no quantity in the given range has.
 - A count has to be known to be whole and not negative, from its table or its range. Wholeness is kept by sums, products and mixtures of whole values, and is lost on scaling by a number that isn't whole.
+- An input whose values are whole has its limits rounded inward to whole numbers.
 - A row or a branch with a chance of 0 affects neither the moments nor the range, but a branch's inputs still count as sources. So does an input that's multiplied by 0.
 - A random sum shares its sources with its term, so adding the same term to it is refused. One more job needs a name of its own.
 - A factor contributes its variance times the square of the other factor's mean, and the rest of a product's variance is joint.
@@ -25,6 +26,7 @@
 - In a random sum, the count's inputs are weighted by the square of the term's mean, and the term's by the count's mean.
 - Both tails include the threshold. If no bound gives less, the guarantee is 1. A printed guarantee is rounded up.
 - An estimate uses Cornish-Fisher if the kurtosis is at most 6 and that curve always rises, or else a shifted gamma if there's any skew, or else a normal curve.
-- An estimate that the guarantees rule out is moved to the nearest float that they allow, and says so. If the spread is too small for floats to show, it's the float nearest to the mean.
+- An estimate that the guarantees rule out is moved to the nearest float that they allow, and says so. If they allow no float, as for a constant third, it's the float nearest to the mean.
+- A printed estimate keeps its whole part, and drops the decimals after four significant digits. That rounding can take it past a guarantee, which its `value` respects.
 - A percentile's chance is strictly between 0 and 1. An estimate is refused if it, or its chance, is beyond what floats can hold.
 - Dividing a `Fraction` by 0 is the caller's mistake, and panics.
