@@ -125,3 +125,14 @@ test "a rare event's estimate is allowed, unless no float is" (
     expect [-100.0, 100.0].all(side => not is_allowed(quantity, mean.nextafter(side), percent))
   }
 }
+
+test "a printed estimate isn't rounded past a guarantee" {
+  shape = Moments(Fraction(1, 2), Fraction(1, 20))
+  share = Quantity.from_moments("share", shape, Range { high: Fraction(2, 3) })
+  expect "{percentile(share, 99)}"
+    == "about 0.6666 (normal approximation, adjusted to the guarantees)"
+
+  // It's guaranteed to be above 1000 more than 99 times in 100.
+  steady = Quantity.from_moments("steady", Moments(Fraction(10_004, 10), Fraction(1, 10_000)))
+  expect "{percentile(steady, 99)}" == "about 1000.4 (normal approximation)"
+}
