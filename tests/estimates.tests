@@ -17,9 +17,13 @@ fn exact(value: F64) -> Fraction {
   Fraction.from_float(value) else panic("an estimate is finite")
 }
 
+fn allows(quantity: Quantity, point: Fraction, percent: Int) -> Bool {
+  not quantity.chance_at_most(point).at_most.is_below(Fraction(percent, 100))
+    and not quantity.chance_at_least(point).at_most.is_below(Fraction(100 - percent, 100))
+}
+
 fn is_allowed(quantity: Quantity, value: F64, percent: Int) -> Bool {
-  not quantity.chance_at_most(exact(value)).at_most.is_below(Fraction(percent, 100))
-    and not quantity.chance_at_least(exact(value)).at_most.is_below(Fraction(100 - percent, 100))
+  allows(quantity, exact(value), percent)
 }
 
 test "an estimate says which curve it came from" {
@@ -135,4 +139,41 @@ test "a printed estimate isn't rounded past a guarantee" {
   // It's guaranteed to be above 1000 more than 99 times in 100.
   steady = Quantity.from_moments("steady", Moments(Fraction(10_004, 10), Fraction(1, 10_000)))
   expect "{percentile(steady, 99)}" == "about 1000.4 (normal approximation)"
+}
+
+// The exact number in an estimate's text, which may have an exponent.
+fn number_in(estimate: Estimate) -> Fraction {
+  text = "{estimate}"
+  (digits, exponent) = (text.words().get(1) else panic("a number follows \"about\"")).cut('e')
+  power = exponent?.to_int() else 0
+  scale = Fraction.parse("1{"0".repeat(power.abs())}") else panic("it's all digits")
+  number = Fraction.parse(digits) else panic("it's a decimal")
+  if power < 0 { number.div(scale) } else { number.mul(scale) }
+}
+
+type Doublings = Int where -70 <= it <= 70
+
+test "the printed estimates rise, are near the values, and never contradict a guarantee" (
+  start: Rows,
+  steps: Steps,
+  descriptions: Descriptions,
+  divisor: Weight,
+  offset: i16,
+  doublings: Doublings,
+) {
+  model = build(start, steps, descriptions[..each(0, 4)]).quantity
+  if model.variance().is_zero() { return }
+  quantity = model.add(Quantity.constant(Fraction(offset)))
+    .scaled(exact(2.0.powi(doublings)).div(Fraction(divisor)))
+
+  var last: Fraction? = none
+  for percent in [1, 30, 50, 90, 99] {
+    estimate = percentile(quantity, percent)
+    printed = number_in(estimate)
+    expect allows(quantity, printed, percent)
+    expect not printed.is_below(last else printed)
+    expect printed.to_float() is some(near)
+      and near.is_near(estimate.value, estimate.value.abs() / 1000.0)
+    last = printed
+  }
 }
