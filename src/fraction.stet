@@ -183,6 +183,14 @@ pub fn Fraction.to_fixed(self, places: Size, rounding: Round = :half_even) -> Te
   if places == 0 { "{sign}{digits}" } else { "{sign}{digits[..point]}.{digits[point..]}" }
 }
 
+// Returns `digits` times ten to the `exponent`.
+internal fn Fraction.from_decimal(digits: Int, exponent: Int) -> Fraction {
+  Fraction.of_integers(
+    power_of_ten(max(exponent, 0)).mul_int(digits),
+    power_of_ten(max(-exponent, 0)),
+  )
+}
+
 fn power_of_ten(exponent: Size) -> Integer { Integer.from_int(10).pow(exponent) }
 
 // Returns the nearest F64, or none if that would be infinite.

@@ -16,23 +16,14 @@ pub table Method | title: Str {
 }
 
 // `is_adjusted` says that the guarantees ruled out the curve's own answer, so `value` is the
-// nearest that they allow. That's a sign of a poor fit.
-pub data Estimate { value: F64, method: Method, is_adjusted: Bool }
+// nearest that they allow. That's a sign of a poor fit. `rounded` is the value as it's printed.
+pub data Estimate { value: F64, rounded: Text, method: Method, is_adjusted: Bool }
 
 pub Estimate is Shown {
   fn text(self) -> Text {
     adjusted = if @is_adjusted { ", adjusted to the guarantees" } else { "" }
-    "about {rounded(@value)} ({@method.title} approximation{adjusted})"
+    "about {@rounded} ({@method.title} approximation{adjusted})"
   }
-}
-
-// Drops the decimals after four significant digits, which would suggest an accuracy that an
-// estimate lacks.
-fn rounded(value: F64) -> F64 {
-  (digits, exponent) = value.decimal_digits() else return value
-  extra = max(min("{digits.abs()}".size - 4, -exponent), 0)
-  kept = digits.mul_div(1, 10.pow(extra), :half_even) else panic("a quotient is no larger")
-  F64.from_decimal(kept, exponent + extra)
 }
 
 internal fn estimate(moments: Moments, range: Range, chance: Fraction) -> Estimate fails Problem {
@@ -43,18 +34,54 @@ internal fn estimate(moments: Moments, range: Range, chance: Fraction) -> Estima
   mean = moments.mean.to_float() else fail Problem.too_large_for_float
   deviation = moments.deviation() else fail Problem.too_large_for_float
   (method, score) = fitted_score(moments, chance)
-  value = mean + deviation * score
-  if not value.is_finite() { fail Problem.too_large_for_float }
-  if is_allowed(value, moments, range, chance) {
-    return Estimate { value, method, is_adjusted: false }
+  fitted = mean + deviation * score
+  if not fitted.is_finite() { fail Problem.too_large_for_float }
+  value = nearest_allowed(fitted, mean, x => is_allowed(exact(x), moments, range, chance))
+
+  // Rounding mustn't take the value past a guarantee either.
+  choices = roundings(value)
+  rounded =
+    choices.first_where(x => is_allowed(as_printed(x), moments, range, chance)) else choices[0]
+  Estimate { value, rounded: "{rounded}", method, is_adjusted: value != fitted }
+}
+
+// The guarantees always allow the exact mean, and allow less and less on the way out from it. So if
+// they allow any float, they allow one beside the mean, though it may not be the nearest.
+fn nearest_allowed(fitted: F64, mean: F64, allows: fn(F64) -> Bool) -> F64 {
+  if allows(fitted) { return fitted }
+  start = with_neighbors(mean).first_where(x => allows(x)) else mean
+  curves.last_where(start, fitted, allows)
+}
+
+fn with_neighbors(value: F64) -> List<F64> {
+  [value, value.nextafter(F64.max_value()), value.nextafter(-F64.max_value())]
+}
+
+// Returns the ways to round a value, with the best first. The first ones drop the decimals after
+// four significant digits, which would suggest an accuracy that an estimate lacks.
+fn roundings(value: F64) -> List<F64> {
+  (digits, exponent) = value.decimal_digits() else panic("an estimate is finite")
+  spare = min("{digits.abs()}".size - 4, -exponent)
+  var choices = List<F64>()
+  for dropped in reverse 1..=spare {
+    for direction in [Round.half_even, :floor, :ceiling] {
+      kept = digits.mul_div(1, 10.pow(dropped), direction) else panic("a quotient is no larger")
+      choices.push(F64.from_decimal(kept, exponent + dropped))
+    }
   }
 
-  // The guarantees always allow the exact mean, and allow less and less on the way out from it. So
-  // if they allow any float, they allow one beside the mean, though it may not be the nearest.
-  beside = [mean, mean.nextafter(F64.max_value()), mean.nextafter(-F64.max_value())]
-  start = beside.first_where(x => is_allowed(x, moments, range, chance)) else mean
-  nearest = curves.last_where(start, value, x => is_allowed(x, moments, range, chance))
-  Estimate { value: nearest, method, is_adjusted: nearest != value }
+  // Even with all its digits, a float can print as a little more or less than it is.
+  choices + with_neighbors(value)
+}
+
+fn exact(value: F64) -> Fraction {
+  Fraction.from_float(value) else panic("an estimate is finite")
+}
+
+// Returns the decimal that a float prints as.
+fn as_printed(value: F64) -> Fraction {
+  (digits, exponent) = value.decimal_digits() else panic("an estimate is finite")
+  Fraction.from_decimal(digits, exponent)
 }
 
 // Returns how many standard deviations the percentile is above the mean.
@@ -78,8 +105,7 @@ fn fitted_score(moments: Moments, chance: Fraction) -> (Method, F64) fails Probl
 }
 
 // A real percentile has at least `chance` at or below it, and at least the rest at or above it.
-fn is_allowed(value: F64, moments: Moments, range: Range, chance: Fraction) -> Bool {
-  point = Fraction.from_float(value) else panic("an estimate is finite")
+fn is_allowed(point: Fraction, moments: Moments, range: Range, chance: Fraction) -> Bool {
   not tails.tightest_below(moments, range, point).at_most.is_below(chance)
     and not tails.tightest(moments, range, point).at_most.is_below(Fraction(1).sub(chance))
 }

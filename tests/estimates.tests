@@ -84,7 +84,8 @@ test "a Poisson count's estimates are within one of its real percentiles" {
 
 test "every percentile of a constant is the nearest float" {
   third = percentile(Quantity.constant(Fraction(1, 3)), each(1, 50, 99))
-  expect third == Estimate { value: 1.0 / 3.0, method: :normal, is_adjusted: false }
+  expect third
+    == Estimate { value: 1.0 / 3.0, rounded: "0.3333", method: :normal, is_adjusted: false }
 }
 
 test "an extreme skew still gives an estimate in the range" {
@@ -149,6 +150,19 @@ fn number_in(estimate: Estimate) -> Fraction {
   scale = Fraction.parse("1{"0".repeat(power.abs())}") else panic("it's all digits")
   number = Fraction.parse(digits) else panic("it's a decimal")
   if power < 0 { number.div(scale) } else { number.mul(scale) }
+}
+
+test "a constant that a decimal can hold is printed in full" {
+  text = each("12345.6", "-0.123456", "0.1")
+  fixed = Quantity.constant(Fraction.parse(text) else panic("it's a decimal"))
+  expect percentile(fixed, each(1, 50, 99)).rounded == text
+}
+
+test "a float that prints as more than a limit gives way to its neighbor" {
+  // The limit is 1152921504606846976, which as a float prints as 1152921504606847000.
+  shape = Moments(Fraction(1 << 59), Fraction(1 << 59).squared())
+  huge = Quantity.from_moments("huge", shape, Range { high: Fraction(1 << 60) })
+  expect percentile(huge, 99).rounded == "1152921504606846800"
 }
 
 type Doublings = Int where -70 <= it <= 70
