@@ -6,6 +6,8 @@ const size = 100_000
 
 data WrongAnswer { model: Text }
 
+data TooSlow { model: Text, took: Duration, limit: Duration }
+
 fn check(model: Str, is_right: fn() -> Bool fails moments.Problem) {
   start = Clock.monotonic()
   if not is_right() { fail WrongAnswer { model } }
@@ -26,6 +28,21 @@ fn long_sum() -> Bool {
   }
 
   total.variance() == Fraction(size, 4) and total.breakdown().inputs.size == size
+}
+
+// Time that grew with the square of the size would be a hundred times the usual here.
+fn total_on_the_right() {
+  var left = Quantity.constant(Fraction(0)), right = Quantity.constant(Fraction(0))
+  start = Clock.monotonic()
+  for i in 0..20_000 { left = left.add(coin("coin {i}", Fraction(0), Fraction(1))) }
+  middle = Clock.monotonic()
+  for i in 0..20_000 {
+    right = coin("coin {i}", Fraction(0), Fraction(1)).add(right)
+  }
+
+  (took, limit) = (Clock.monotonic() - middle, (middle - start) * 10)
+  if took > limit { fail TooSlow { model: "a total on the right", took, limit } }
+  if left.moments != right.moments { fail WrongAnswer { model: "a total on the right" } }
 }
 
 fn long_table() -> Bool {
@@ -58,6 +75,7 @@ fn unlike_fractions() -> Bool {
 
 fn main() {
   check("a long sum", long_sum)
+  total_on_the_right()
   check("a long table", long_table)
   check("a long product", long_product)
   check("unlike fractions", unlike_fractions)
