@@ -6,9 +6,9 @@ const size = 100_000
 
 data WrongAnswer { model: Text }
 
-data TooSlow { model: Text, took: Duration, limit: Duration }
+data TooSlow { model: Text, terms: Int, limit: Duration }
 
-fn check(model: Str, is_right: fn() -> Bool fails moments.Problem) {
+fn check(model: Str, is_right: fn() -> Bool fails moments.Problem | TooSlow) {
   start = Clock.monotonic()
   if not is_right() { fail WrongAnswer { model } }
   Console.print("{model}: {Clock.monotonic() - start}")
@@ -30,19 +30,25 @@ fn long_sum() -> Bool {
   total.variance() == Fraction(size, 4) and total.breakdown().inputs.size == size
 }
 
-// Time that grew with the square of the size would be a hundred times the usual here.
-fn total_on_the_right() {
-  var left = Quantity.constant(Fraction(0)), right = Quantity.constant(Fraction(0))
+// The ways to join a new term to a running total.
+type Join = total_plus | plus_total | total_minus | minus_total
+
+// Makes the long sum by these joins in turn, and gives up if that takes longer than the limit.
+fn joined_by(joins: [Join], limit: Duration) -> Bool {
   start = Clock.monotonic()
-  for i in 0..20_000 { left = left.add(coin("coin {i}", Fraction(0), Fraction(1))) }
-  middle = Clock.monotonic()
-  for i in 0..20_000 {
-    right = coin("coin {i}", Fraction(0), Fraction(1)).add(right)
+  var total = Quantity.constant(Fraction(0))
+  for i in 0..size {
+    if Clock.monotonic() - start > limit { fail TooSlow { model: "{joins}", terms: i, limit } }
+    term = coin("coin {i}", Fraction(0), Fraction(1))
+    total = match joins[i % joins.size] {
+      :total_plus => total.add(term)
+      :plus_total => term.add(total)
+      :total_minus => total.sub(term)
+      :minus_total => term.sub(total)
+    }
   }
 
-  (took, limit) = (Clock.monotonic() - middle, (middle - start) * 10)
-  if took > limit { fail TooSlow { model: "a total on the right", took, limit } }
-  if left.moments != right.moments { fail WrongAnswer { model: "a total on the right" } }
+  total.variance() == Fraction(size, 4) and total.breakdown().inputs.size == size
 }
 
 fn long_table() -> Bool {
@@ -74,8 +80,14 @@ fn unlike_fractions() -> Bool {
 }
 
 fn main() {
+  start = Clock.monotonic()
   check("a long sum", long_sum)
-  total_on_the_right()
+
+  // Time that grew with the square of the size would be hundreds of times that sum's.
+  limit = (Clock.monotonic() - start) * 20
+  for join in Join.all { check("a sum by {join}", () => joined_by([join], limit)) }
+  check("a sum by every join", () => joined_by(Join.all, limit))
+
   check("a long table", long_table)
   check("a long product", long_product)
   check("unlike fractions", unlike_fractions)
