@@ -121,43 +121,44 @@ pub fn Quantity.approximate_percentile(self, chance: Fraction) -> Estimate fails
 // Whether the input with this name went into the quantity.
 pub fn Quantity.depends_on(self, name: Str) -> Bool { @sources.has(name) }
 
-// The sum of two independent quantities. `self` is taken so that a running total isn't copied.
-pub fn Quantity.add(take self, other: Quantity) -> Quantity fails Problem {
-  claim succeeds == are_independent(old self, other)
-  claim if succeeds { result.has_sources_of(old self, other) }
-  claim if succeeds { result.knows_what_both_do(old self, other) }
-  claim if succeeds { result.mean().is_sum(old @mean(), other.mean()) }
-  claim if succeeds { result.variance().is_sum(old @variance(), other.variance()) }
+// The sum of two independent quantities. Both are taken so that a running total isn't copied.
+pub fn Quantity.add(take self, take other: Quantity) -> Quantity fails Problem {
+  claim succeeds == are_independent(self, other)
+  claim if succeeds { result.has_sources_of(self, other) }
+  claim if succeeds { result.knows_what_both_do(self, other) }
+  claim if succeeds { result.mean().is_sum(@mean(), other.mean()) }
+  claim if succeeds { result.variance().is_sum(@variance(), other.variance()) }
   claim if succeeds {
     every x: Rational, y: Rational {
-      if (old self).range.holds(x) and other.range.holds(y) { result.range.holds(x.plus(y)) }
+      if @range.holds(x) and other.range.holds(y) { result.range.holds(x.plus(y)) }
     }
   }
 
   refuse_shared(@sources, other.sources)
-  @moments = formulas.sum(@moments, other.moments)
-  @range = @range.sum(other.range)
-  @sources.add_all(other.sources, Fraction(1))
-  self
+  Quantity {
+    moments: formulas.sum(@moments, other.moments),
+    range: @range.sum(other.range),
+    sources: @sources.merged(other.sources),
+  }
 }
 
 // The difference of two independent quantities.
-pub fn Quantity.sub(take self, other: Quantity) -> Quantity fails Problem {
-  claim succeeds == are_independent(old self, other)
-  claim if succeeds { result.has_sources_of(old self, other) }
-  claim if succeeds { result.knows_what_both_do(old self, other) }
-  claim if succeeds { result.mean().is_difference(old @mean(), other.mean()) }
-  claim if succeeds { result.variance().is_sum(old @variance(), other.variance()) }
+pub fn Quantity.sub(take self, take other: Quantity) -> Quantity fails Problem {
+  claim succeeds == are_independent(self, other)
+  claim if succeeds { result.has_sources_of(self, other) }
+  claim if succeeds { result.knows_what_both_do(self, other) }
+  claim if succeeds { result.mean().is_difference(@mean(), other.mean()) }
+  claim if succeeds { result.variance().is_sum(@variance(), other.variance()) }
   claim if succeeds {
     every x: Rational, y: Rational {
-      if (old self).range.holds(x) and other.range.holds(y) { result.range.holds(x.minus(y)) }
+      if @range.holds(x) and other.range.holds(y) { result.range.holds(x.minus(y)) }
     }
   }
 
   @add(other.neg())
 }
 
-pub fn Quantity.neg(self) -> Quantity {
+pub fn Quantity.neg(take self) -> Quantity {
   claim every name: Text { result.depends_on(name) == @depends_on(name) }
   claim result.moments.known() == @moments.known()
   claim result.mean().equals(@mean().value().negated()) and result.variance() == @variance()

@@ -21,8 +21,10 @@ internal fn Sources.shared_with(self, other: Sources) -> Text? {
     every name: Text { not (@has(name) and other.has(name)) }
   }
 
-  for name, _ in other.parts {
-    if @has(name) { return name }
+  // Either may be a running total, so only the smaller is walked.
+  fewer = if @parts.size < other.parts.size { @parts } else { other.parts }
+  for name, _ in fewer {
+    if @has(name) and other.has(name) { return name }
   }
 
   none
@@ -41,4 +43,15 @@ internal fn Sources.add_all(edit self, other: Sources, factor: Fraction) {
   claim every name: Text { @has(name) == ((old self).has(name) or other.has(name)) }
 
   for name, part in other.parts { @add(name, part.mul(factor)) }
+}
+
+// Returns the inputs of both. The smaller goes into the larger, so that a running total is cheap.
+internal fn Sources.merged(take self, take other: Sources) -> Sources {
+  claim every name: Text {
+    result.has(name) == ((old self).has(name) or (old other).has(name))
+  }
+
+  if @parts.size < other.parts.size { swap(edit self, edit other) }
+  @add_all(other, Fraction(1))
+  self
 }
