@@ -191,3 +191,9 @@ test "the printed estimates rise, are near the values, and never contradict a gu
     last = printed
   }
 }
+
+test "a very rare event's far percentile is on the curve that it names" {
+  rarity = Fraction(1, 10.pow(18))
+  estimate = Quantity.poisson("rare", rarity).approximate_percentile(Fraction(1).sub(rarity))
+  expect "{estimate}" == "about 0.4615 (shifted gamma approximation)"
+}
