@@ -63,3 +63,33 @@ test "Wilson and Hilferty's cube matches its usual form" {
   usual = 2.0 / skewness * ((1.0 + skewness * z / 6.0 - skewness * skewness / 36.0).powi(3) - 1.0)
   expect wilson_hilferty(z, skewness).is_near(usual, 1e-12)
 }
+
+// A gamma curve's chance above a point, by Simpson's rule on the logarithm.
+fn integrated_tail(shape: F64, point: F64) -> F64 {
+  steps = 1000
+  width = (1.0 + 40.0 * max(shape.sqrt(), 1.0) / point).ln() / F64(steps)
+  var sum = 0.0
+  for step in 0..=steps {
+    u = point.ln() + F64(step) * width
+    weight = if step == 0 or step == steps { 1.0 } else if step % 2 == 1 { 4.0 } else { 2.0 }
+    sum += weight * (shape * u - u.exp() - shape.ln_gamma()).exp()
+  }
+
+  sum * width / 3.0
+}
+
+// This takes the skewness up to 1e148, where the tails are about the smallest that a float holds.
+type Doublings = Int where 0 <= it <= 497
+type Sixteenths = Int where 1 <= it <= 160
+
+test "a gamma score has its tail above it, whatever the skewness" (
+  doublings: Doublings,
+  reach: Sixteenths,
+) {
+  skewness = slight_skewness * 2.0.powi(doublings)
+  shape = 4.0 / (skewness * skewness)
+  distance = F64(reach) / 16.0 * max(shape.sqrt(), 1.0)
+  score = distance / shape.sqrt()
+  expect gamma_score(integrated_tail(shape, shape + distance), skewness)
+    .is_near(score, score * 1e-5)
+}
