@@ -8,6 +8,10 @@ const slight_skewness = 0.05
 // which is that of the slight skewness.
 const gamma_terms = 400
 
+// Below this shape, a gamma curve's upper tail is in proportion to the shape. It's found by scaling
+// this shape's, since taking the lower tail from 1 would leave too few digits.
+const tiny_shape = 1e-8
+
 // No tail that a float can hold has a normal score outside this.
 const normal_reach = 40.0
 
@@ -24,8 +28,8 @@ internal fn gamma_score(tail: F64, skewness: F64) -> F64 {
   if skewness.abs() < slight_skewness { return wilson_hilferty(normal_score(tail), skewness) }
   shape = (2.0 / skewness).powi(2)
   point = last_where(0.0, F64.max_value(), x => {
-    (below, above) = gamma_tails(shape, x)
-    if skewness > 0.0 { above >= tail } else { below <= tail }
+    (below, above) = gamma_tails(max(shape, tiny_shape), x)
+    if skewness > 0.0 { above * min(shape / tiny_shape, 1.0) >= tail } else { below <= tail }
   })
 
   (point - shape) * skewness / 2.0
@@ -38,8 +42,8 @@ fn wilson_hilferty(score: F64, skewness: F64) -> F64 {
   centered * (1.0 + bend + bend * bend / 3.0)
 }
 
-// Returns the chances below and above x. Whichever is far out is found directly, to keep its
-// digits.
+// Returns the chances below and above x. The one on x's side of shape + 1 is found directly, to
+// keep its digits.
 fn gamma_tails(shape: F64, x: F64) -> (F64, F64) {
   scale = (shape * x.ln() - x - (shape + 1.0).ln_gamma()).exp()
   if x < shape + 1.0 {
