@@ -71,6 +71,15 @@ test "whole numbers around two gaps have the least fourth moment" (
   expect not is_allowed(Range { is_whole: true }, averages)
 }
 
+// Each of these is only found out from one of the two sides that `likely_gaps` tries.
+test "too small a fourth moment is refused when nearly all the weight is on one value" {
+  side = each(1, -1)
+  var averages = averages_of([(0, 1), (side, 5), (3 * side, 82), (4 * side, 5)])
+  expect is_allowed(Range { is_whole: true }, averages)
+  averages[3] = averages[3].sub(Fraction(1, 1_000_000_000))
+  expect not is_allowed(Range { is_whole: true }, averages)
+}
+
 // Four moments settle the chances of five values.
 test "moments that need a negative chance are refused" {
   weighted = List.filled_by(5, value => (value, each(-1, 0, 1, 9)))

@@ -1,4 +1,4 @@
-import moments { Fraction, Quantity, Range }
+import moments { Branch, Fraction, Outcome, Quantity, Range }
 import ./model { Counts, Descriptions, Rows, Step, Steps, Table, Weight, average, build, powers_of }
 
 test "every combination has the moments and the limits of its outcomes" (
@@ -37,6 +37,23 @@ test "a combination of partly known inputs has all that follows from them, and n
   }
 
   expect Quantity.from_moments("again", moments, range).range == range
+}
+
+// The model's counts stop at 3, where a count's fourth moment follows from its first three.
+test "a random sum of many terms is a mixture of plain sums" (rows: Rows, weights: [Weight; 8]) {
+  term = build(rows, []).quantity
+  total_weight = weights.sum(weight => Int(weight))
+  var counts = List<Outcome>(), sums = List<Branch>(), sum = Quantity.constant(Fraction(0))
+  for terms, weight in weights {
+    chance = Fraction(weight, total_weight)
+    counts.push(Outcome { value: Fraction(terms), chance })
+    sums.push(Branch { quantity: sum, chance })
+    sum = sum.add(Quantity.from_moments("term {terms}", term.moments, term.range))
+  }
+
+  total = Quantity.random_sum(Quantity.from_outcomes("count", counts), term)
+  listed = Quantity.mixture("count", sums)
+  expect total.moments == listed.moments and total.range == listed.range
 }
 
 test "the contributions add up to the variance, and none is negative" (

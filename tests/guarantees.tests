@@ -28,6 +28,24 @@ test "the real chance of a tail is never above its guarantee" (
   }
 }
 
+type Quarters = Int where 1 <= it <= 120
+
+// The proof of the guarantees is only for finite tables.
+test "the real chance of a Poisson count's tail is never above its guarantee" (quarters: Quarters) {
+  jobs = Quantity.poisson("jobs", Fraction(quarters, 4))
+  mean = F64(quarters) / 4.0
+  chances = List.filled_by(200, k => (F64(k) * mean.ln() - mean - F64(k + 1).ln_gamma()).exp())
+  for count in 0..60 {
+    expect covers(jobs.chance_at_least(Fraction(count)), chances[count..].sum())
+    expect covers(jobs.chance_at_most(Fraction(count)), chances[..count + 1].sum())
+  }
+}
+
+// The chance is a sum of floats, which can be a rounding error too large.
+fn covers(guarantee: Guarantee, chance: F64) -> Bool {
+  guarantee.at_most.to_float() is some(at_most) and chance <= at_most * (1.0 + 1e-12)
+}
+
 test "a further threshold never has a looser guarantee" (start: Rows, steps: Steps) {
   quantity = build(start, steps).quantity
   var last = Fraction(1)
