@@ -34,7 +34,7 @@ pub fn Quantity.constant(value: Fraction) -> Quantity {
 // guarantees. A number of terms needs one, such as `Range.count()`.
 pub fn Quantity.from_moments(name: Str, moments: Moments, range: Range = Range {}) -> Quantity
     fails Problem {
-  claim if succeeds { result.moments == moments and result.depends_on(name) }
+  claim if succeeds { result.moments == moments and result.is_input(name) }
   claim if succeeds {
     every x: Rational { result.range.holds(x) == range.holds(x) }
   }
@@ -49,7 +49,7 @@ pub fn Quantity.from_moments(name: Str, moments: Moments, range: Range = Range {
 
 // An input that's known by a table. The chances have to add up to exactly 1.
 pub fn Quantity.from_outcomes(name: Str, outcomes: [Outcome]) -> Quantity fails Problem {
-  claim if succeeds { result.depends_on(name) }
+  claim if succeeds { result.is_input(name) }
   claim if succeeds { result.mean().equals(mean_of_table(outcomes)) }
   claim if succeeds {
     result.variance().equals(spread_of_table(outcomes, mean_of_table(outcomes)))
@@ -73,7 +73,7 @@ pub fn Quantity.from_outcomes(name: Str, outcomes: [Outcome]) -> Quantity fails 
 
 // An input that counts arrivals which don't affect each other. Its variance is its mean.
 pub fn Quantity.poisson(name: Str, mean: Fraction) -> Quantity fails Problem {
-  claim if succeeds { result.depends_on(name) }
+  claim if succeeds { result.is_input(name) }
   claim if succeeds { result.mean() == mean and result.variance() == mean }
   claim if succeeds {
     every x: Rational { result.range.holds(x) == (x.is_whole() and x.top >= 0) }
@@ -348,6 +348,11 @@ fn refuse_shared(a: Sources, b: Sources) fails Problem {
 
 pub spec fn are_independent(a: Quantity, b: Quantity) -> Bool {
   every name: Text { not (a.depends_on(name) and b.depends_on(name)) }
+}
+
+// Whether this name is the quantity's only source.
+pub spec fn Quantity.is_input(self, name: Text) -> Bool {
+  every each: Text { @depends_on(each) == (each == name) }
 }
 
 pub spec fn Quantity.has_sources_of(self, a: Quantity, b: Quantity) -> Bool {

@@ -95,9 +95,7 @@ internal fn Range.only(value: Fraction) -> Range {
 }
 
 internal fn Range.negated(self) -> Range {
-  claim every x: Rational {
-    if @encloses(x) { result.encloses(x.negated()) }
-  }
+  claim every x: Rational { result.encloses(x.negated()) == @encloses(x) }
 
   claim every x: Rational {
     if @holds(x) { result.holds(x.negated()) }

@@ -58,6 +58,13 @@ internal fn tightest(moments: Moments, range: Range, threshold: Fraction) -> Gua
 
 // The chance at or below a threshold is an upper tail of the mirror image.
 internal fn tightest_below(moments: Moments, range: Range, threshold: Fraction) -> Guarantee {
+  claim limit_below(result.bound, moments, range, threshold) == result.at_most
+  claim every bound: Bound {
+    if limit_below(bound, moments, range, threshold) is some(limit) {
+      result.at_most.is_at_most(limit)
+    }
+  }
+
   tightest(moments.negated(), range.negated(), threshold.neg())
 }
 
@@ -112,4 +119,15 @@ fn height_at(variance: Fraction, third: Fraction, gap: Fraction) -> Fraction {
 // The slack is multiplied through, since it's 0 for a quantity with two outcomes.
 fn most_chance(variance: Fraction, gap: Fraction, height: Fraction, slack: Fraction) -> Fraction {
   slack.div(slack.mul(variance.add(gap.squared()).div(variance)).add(height.squared()))
+}
+
+// The claims are written in terms of this definition.
+
+spec fn limit_below(
+  bound: Bound,
+  moments: Moments,
+  range: Range,
+  threshold: Fraction,
+) -> Fraction? {
+  limit_by(bound, moments.negated(), range.negated(), threshold.neg())
 }
