@@ -4,6 +4,8 @@
 - **When are two values the same source?** SPEC.md doesn't say. Here every input has a name, and equal names are one source. So reusing a name by accident causes a refusal, but giving one real thing two names makes it count as two independent things.
 - **Whose is the variance that two factors only cause together?** SPEC.md asks what each input contributes, but a product's variance isn't a sum of one part for each. Here that part is shown on a line of its own, since sharing it out pair by pair would depend on the order of the factors.
 - **How many moments are "a few"?** Here two, three or four. One that wasn't given is unknown, and is never guessed.
+- **Should the guarantees be tighter near the mean, and for whole values?** SPEC.md leaves the choice of bounds to the package. Here the four-moment bound is only used far out, so a fair coin of 0 or 1 gets 83.34% for 0.6 or more, where four moments could give 50%. And a threshold isn't rounded for whole values, so a count can get a looser guarantee for 1/2 or more than for 1 or more. Both are safe, and tightening either takes a new bound with its own proof.
+- **How large can a model be?** SPEC.md gives no size. Here everything stays exact, so a product of thousands of factors, or a table with thousands of different denominators, takes minutes or more. Tuning could shorten that, but only rounding would stop the numbers from growing.
 
 ## Rules that must always hold
 1. The means and variances of independent quantities add exactly.
@@ -12,7 +14,7 @@
 4. A negative variance is rejected, and no result has one.
 5. The real chance of a tail is never above its guarantee, and the guarantee is the tightest of the package's bounds that applies.
 6. The contributions add up to the variance, and none is negative.
-7. An approximate percentile is never passed off as a guarantee, and never contradicts one.
+7. An approximate percentile is never passed off as a guarantee, and neither its value nor its printed number contradicts one, unless every float would.
 
 ## Other rules
 - A result's third or fourth moment is unknown if that of an input is. A quantity that doesn't vary has them all.
