@@ -1,5 +1,5 @@
 import moments { Estimate, Fraction, Moments, Quantity, Range }
-import ./model { Descriptions, Rows, Steps, Value, Weight, build }
+import ./model { Descriptions, Rows, Steps, Value, Weight, build, coin }
 
 fn shaped(skewness: Fraction?, kurtosis: Fraction?, range: Range = Range {}) -> Quantity {
   Quantity.from_moments(
@@ -196,4 +196,25 @@ test "a very rare event's far percentile is on the curve that it names" {
   rarity = Fraction(1, 10.pow(18))
   estimate = Quantity.poisson("rare", rarity).approximate_percentile(Fraction(1).sub(rarity))
   expect "{estimate}" == "about 0.4615 (shifted gamma approximation)"
+}
+
+test "a count's estimate is adjusted if the guarantee for the next whole number rules it out" {
+  // There's at most one chance in ten of 1 or more, so even the mean is ruled out.
+  rare = Quantity.poisson("rare", Fraction(1, 10))
+  estimate = if each(true, false) { percentile(rare, 80) } else { percentile(rare.neg(), 20) }
+  expect estimate.value == 0.0
+  expect "{estimate}" == "about 0 (shifted gamma approximation, adjusted to the guarantees)"
+}
+
+test "a fair coin's estimate is 0 below the middle, and 1 above it" {
+  (percent, value, is_adjusted) = each((40, 0.0, true), (50, 0.5, false), (60, 1.0, true))
+  estimate = percentile(coin(), percent)
+  expect estimate.value == value and estimate.is_adjusted == is_adjusted
+}
+
+test "a count's estimate needn't be whole if the guarantees allow it" {
+  expect "{percentile(Quantity.poisson("rare", Fraction(1, 10)), 90)}"
+    == "about 0.4649 (shifted gamma approximation)"
+  expect "{percentile(Quantity.poisson("jobs", Fraction(3)), 50)}"
+    == "about 2.834 (shifted gamma approximation)"
 }

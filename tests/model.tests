@@ -72,6 +72,9 @@ pub fn build(start: Rows, steps: [Step], descriptions: [Description] = []) -> Bo
   both
 }
 
+// A fair coin, as a table of 0 and 1.
+pub fn coin() -> Quantity { build([(0, 1), (1, 1)], []).quantity }
+
 fn after(both: Both, step: Step, name: Str, told: Description?) -> Both {
   match step {
     :add(rows) => added(both, input(name, rows, told))
