@@ -17,9 +17,23 @@ fn exact(value: F64) -> Fraction {
   Fraction.from_float(value) else panic("an estimate is finite")
 }
 
+// A whole quantity that's at or below a point is at or below its floor too.
+fn is_too_low(quantity: Quantity, point: Fraction, chance: Fraction) -> Bool {
+  last = if quantity.range.is_whole { point.floor() } else { point }
+  quantity.chance_at_most(last).at_most.is_below(chance)
+}
+
+fn is_too_high(quantity: Quantity, point: Fraction, chance: Fraction) -> Bool {
+  first = if quantity.range.is_whole { point.ceil() } else { point }
+  quantity.chance_at_least(first).at_most.is_below(Fraction(1).sub(chance))
+}
+
+fn rules_out(quantity: Quantity, point: Fraction, chance: Fraction) -> Bool {
+  is_too_low(quantity, point, chance) or is_too_high(quantity, point, chance)
+}
+
 fn allows(quantity: Quantity, point: Fraction, percent: Int) -> Bool {
-  not quantity.chance_at_most(point).at_most.is_below(Fraction(percent, 100))
-    and not quantity.chance_at_least(point).at_most.is_below(Fraction(100 - percent, 100))
+  not rules_out(quantity, point, Fraction(percent, 100))
 }
 
 fn is_allowed(quantity: Quantity, value: F64, percent: Int) -> Bool {
@@ -217,4 +231,56 @@ test "a count's estimate needn't be whole if the guarantees allow it" {
     == "about 0.4649 (shifted gamma approximation)"
   expect "{percentile(Quantity.poisson("jobs", Fraction(3)), 50)}"
     == "about 2.834 (shifted gamma approximation)"
+}
+
+// Expects the allowed float that's nearest to the curve's answer, or else the mean.
+fn expect_nearest_allowed(quantity: Quantity, chance: Fraction) {
+  estimate = quantity.approximate_percentile(chance)
+  value = estimate.value
+  if rules_out(quantity, exact(value), chance) {
+    // No float is allowed if one is too low and the next is too high.
+    below = if is_too_low(quantity, exact(value), chance) { value } else { value.nextafter(-1e300) }
+    expect is_too_low(quantity, exact(below), chance)
+    expect is_too_high(quantity, exact(below.nextafter(1e300)), chance)
+    expect quantity.mean().to_float() == value
+    return
+  }
+
+  // With no range, the same moments have the same curve, and guarantees that allow no less.
+  free = Quantity.from_moments("free", quantity.moments).approximate_percentile(chance)
+  expect estimate.is_adjusted == (free.is_adjusted or value != free.value)
+  expect value == free.value or rules_out(quantity, exact(value.nextafter(free.value)), chance)
+
+  // A larger whole number can be a float, and yet print as another number.
+  if quantity.range.is_whole and value.abs() <= 2.0.powi(53) {
+    expect not rules_out(quantity, number_in(estimate), chance)
+  }
+}
+
+type Percent = Int where 1 <= it <= 99
+
+test "an estimate is moved only if it's ruled out, and no further than it has to be" (
+  start: Rows,
+  steps: Steps,
+  descriptions: Descriptions,
+  percent: Percent,
+) {
+  quantity = build(start, steps, descriptions[..each(0, 4)]).quantity
+  expect_nearest_allowed(quantity, Fraction(percent, 100))
+}
+
+type Digits = Int where 1 <= it <= 30
+type Bits = Int where 0 <= it <= 56
+
+// The mean can be nearer to a whole number than floats can tell, or where they skip whole numbers.
+test "a count's estimate is the nearest that's allowed, however rare or large the count is" (
+  rarity: Digits,
+  reach: Digits,
+  bits: Bits,
+  offset: Value,
+) {
+  rare = Quantity.poisson("rare", exact(0.1.powi(rarity))).scaled(Fraction(each(-1, 1)))
+  quantity = rare.add(Quantity.constant(Fraction((1 << bits) + offset)))
+  tail = exact(0.1.powi(reach))
+  for chance in [tail, Fraction(1).sub(tail)] { expect_nearest_allowed(quantity, chance) }
 }
