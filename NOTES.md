@@ -29,6 +29,7 @@
 - Both tails include the threshold. If no bound gives less, the guarantee is 1. A printed guarantee is rounded up.
 - An estimate uses Cornish-Fisher if the kurtosis is at most 6 and that curve always rises, or else a shifted gamma if there's any skew, or else a normal curve.
 - An estimate that the guarantees rule out is moved to the nearest float that they allow, and says so. If they allow no float, as for a constant third, it's the float nearest to the mean.
+- For a whole quantity, the guarantees can rule out the mean itself. An estimate that they allow keeps its value, even if that isn't whole.
 - A printed estimate keeps its whole part, and drops the decimals after four significant digits. If the guarantees rule out that number, it's rounded the other way, or else keeps as many more digits as they need. If they rule out all of those, as for a constant third, it's rounded as usual.
 - A percentile's chance is strictly between 0 and 1. An estimate is refused if it, or its chance, is beyond what floats can hold.
 - Dividing a `Fraction` by 0 is the caller's mistake, and panics.

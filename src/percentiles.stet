@@ -36,7 +36,8 @@ internal fn estimate(moments: Moments, range: Range, chance: Fraction) -> Estima
   (method, score) = fitted_score(moments, chance)
   fitted = mean + deviation * score
   if not fitted.is_finite() { fail Problem.too_large_for_float }
-  value = nearest_allowed(fitted, mean, x => is_allowed(exact(x), moments, range, chance))
+  value =
+    nearest_allowed(fitted, mean, moments.mean, x => is_allowed(exact(x), moments, range, chance))
 
   // Rounding mustn't take the value past a guarantee either.
   choices = roundings(value)
@@ -45,11 +46,15 @@ internal fn estimate(moments: Moments, range: Range, chance: Fraction) -> Estima
   Estimate { value, rounded: "{rounded}", method, is_adjusted: value != fitted }
 }
 
-// The guarantees always allow the exact mean, and allow less and less on the way out from it. So if
-// they allow any float, they allow one beside the mean, though it may not be the nearest.
-fn nearest_allowed(fitted: F64, mean: F64, allows: fn(F64) -> Bool) -> F64 {
+// What the guarantees allow has no gaps. It takes in the exact mean, or for a whole quantity, one
+// of the whole numbers beside it. So if they allow any float, they allow one beside those, though
+// it may not be the nearest.
+fn nearest_allowed(fitted: F64, mean: F64, exact_mean: Fraction, allows: fn(F64) -> Bool) -> F64 {
   if allows(fitted) { return fitted }
-  start = with_neighbors(mean).first_where(x => allows(x)) else mean
+
+  // The mean's float won't do for these, since it can be whole when the mean isn't.
+  wholes = [exact_mean.floor(), exact_mean.ceil()].filter_map(whole => whole.to_float())
+  start = (with_neighbors(mean) + wholes).first_where(x => allows(x)) else return mean
   curves.last_where(start, fitted, allows)
 }
 
@@ -106,6 +111,7 @@ fn fitted_score(moments: Moments, chance: Fraction) -> (Method, F64) fails Probl
 
 // A real percentile has at least `chance` at or below it, and at least the rest at or above it.
 fn is_allowed(point: Fraction, moments: Moments, range: Range, chance: Fraction) -> Bool {
-  not tails.tightest_below(moments, range, point).at_most.is_below(chance)
-    and not tails.tightest(moments, range, point).at_most.is_below(Fraction(1).sub(chance))
+  (last, first) = if range.is_whole { (point.floor(), point.ceil()) } else { (point, point) }
+  not tails.tightest_below(moments, range, last).at_most.is_below(chance)
+    and not tails.tightest(moments, range, first).at_most.is_below(Fraction(1).sub(chance))
 }

@@ -284,3 +284,14 @@ test "a count's estimate is the nearest that's allowed, however rare or large th
   tail = exact(0.1.powi(reach))
   for chance in [tail, Fraction(1).sub(tail)] { expect_nearest_allowed(quantity, chance) }
 }
+
+test "a count's estimate is found even if its mean is a whole number as a float" {
+  // The mean is a hair above 5, and at this chance the guarantees allow only 6.
+  rare = Quantity.poisson("rare", exact(1e-30)).add(Quantity.constant(Fraction(5)))
+  expect rare.approximate_percentile(Fraction(1).sub(exact(1e-31))).value == 6.0
+}
+
+test "a count that no float can hold has the float nearest to its mean" {
+  odd = Quantity.poisson("rare", Fraction(1, 10)).add(Quantity.constant(Fraction((1 << 53) + 1)))
+  expect percentile(odd, 80).value == 2.0.powi(53) + 2.0
+}
