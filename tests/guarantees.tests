@@ -1,5 +1,5 @@
 import moments { Bound, Fraction, Guarantee, Moments, Quantity, Range }
-import ./model { Descriptions, Rows, Steps, average, build }
+import ./model { Descriptions, Rows, Steps, average, build, coin }
 
 fn limit(bound: Bound, top: Int, bottom: Int = 1) -> Guarantee {
   Guarantee { at_most: Fraction(top, bottom), bound }
@@ -92,4 +92,33 @@ test "a quantity that doesn't vary reaches its mean, and nothing more" {
 test "a printed guarantee is rounded up" {
   expect "{limit(:markov, 1, 3)}" == "at most 33.34% (Markov's bound)"
   expect "{limit(:cantelli, 1, 1_000_000)}" == "at most 0.01% (Cantelli's bound)"
+}
+
+test "a count's threshold is rounded to the first whole number in its tail" {
+  breakdowns = Quantity.poisson("breakdowns", Fraction(3, 10))
+  guarantee = breakdowns.chance_at_least(each(Fraction(6, 5), Fraction(2)))
+  expect guarantee == limit(:four_moments, 1800, 27_061)
+  expect "{guarantee}" == "at most 6.66% (the four-moment bound)"
+
+  jobs = Quantity.poisson("jobs", Fraction(3))
+  expect jobs.chance_at_most(Fraction(9, 10)) == limit(:four_moments, 2, 17)
+  expect jobs.neg().chance_at_most(Fraction(-31, 10)) == limit(:markov, 3, 4)
+}
+
+test "a fair coin has nothing between 0 and 1" {
+  expect coin().chance_at_least(Fraction(6, 10)) == limit(:markov, 1, 2)
+  expect coin().chance_at_most(Fraction(4, 10)) == limit(:markov, 1, 2)
+  expect coin().chance_at_least(Fraction(12, 10)) == limit(:out_of_range, 0)
+  expect coin().chance_at_least(Fraction(-1, 2)) == limit(:trivial, 1)
+}
+
+test "a threshold is only rounded for a quantity that's known to be whole" {
+  moments = Moments(Fraction(3), Fraction(2))
+  count = Quantity.from_moments("count", moments, Range.count())
+  size = Quantity.from_moments("size", moments, Range.non_negative())
+  expect count.chance_at_least(Fraction(9, 2)) == limit(:cantelli, 1, 3)
+  expect size.chance_at_least(Fraction(9, 2)) == limit(:cantelli, 8, 17)
+
+  halves = Quantity.poisson("jobs", Fraction(3)).scaled(Fraction(1, 2))
+  expect halves.chance_at_least(Fraction(155, 100)) == limit(:markov, 30, 31)
 }
