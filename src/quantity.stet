@@ -1,6 +1,6 @@
 // Random quantities, and the ways to combine them.
 
-part proofs/outcomes
+part proofs/outcomes, proofs/thresholds
 
 import ./breakdown { Breakdown, break_down }
 import ./formulas

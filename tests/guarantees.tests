@@ -122,3 +122,20 @@ test "a threshold is only rounded for a quantity that's known to be whole" {
   halves = Quantity.poisson("jobs", Fraction(3)).scaled(Fraction(1, 2))
   expect halves.chance_at_least(Fraction(155, 100)) == limit(:markov, 30, 31)
 }
+
+type Tenths = Int where -300 <= it <= 300
+
+test "wholeness rounds a threshold into its tail, and changes nothing else" (
+  start: Rows,
+  steps: Steps,
+  descriptions: Descriptions,
+  tenths: Tenths,
+) {
+  quantity = build(start, steps, descriptions[..each(0, 4)]).quantity
+  if not quantity.range.is_whole { return }
+  plain =
+    Quantity.from_moments("plain", quantity.moments, Range { ..quantity.range, is_whole: false })
+  threshold = quantity.mean().floor().add(Fraction(tenths, 10))
+  expect quantity.chance_at_least(threshold) == plain.chance_at_least(threshold.ceil())
+  expect quantity.chance_at_most(threshold) == plain.chance_at_most(threshold.floor())
+}
