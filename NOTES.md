@@ -13,8 +13,9 @@
 3. Two values that share a source are never combined as if they were independent.
 4. A negative variance is rejected, and no result has one.
 5. The real chance of a tail is never above its guarantee, and the guarantee is the tightest of the package's bounds that applies.
-6. The contributions add up to the variance, and none is negative.
-7. An approximate percentile is never passed off as a guarantee, and neither its value nor its printed number contradicts one, unless the guarantees leave too little room for any that a float can give, as for a constant third.
+6. For a quantity that's known to be whole, two thresholds that take in the same whole numbers get the same guarantee.
+7. The contributions add up to the variance, and none is negative.
+8. An approximate percentile is never passed off as a guarantee, and neither its value nor its printed number contradicts one, unless the guarantees leave too little room for any that a float can give, as for a constant third.
 
 ## Other rules
 - A result's third or fourth moment is unknown if that of an input is. A quantity that doesn't vary has them all.

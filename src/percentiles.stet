@@ -111,7 +111,6 @@ fn fitted_score(moments: Moments, chance: Fraction) -> (Method, F64) fails Probl
 
 // A real percentile has at least `chance` at or below it, and at least the rest at or above it.
 fn is_allowed(point: Fraction, moments: Moments, range: Range, chance: Fraction) -> Bool {
-  (last, first) = if range.is_whole { (point.floor(), point.ceil()) } else { (point, point) }
-  not tails.tightest_below(moments, range, last).at_most.is_below(chance)
-    and not tails.tightest(moments, range, first).at_most.is_below(Fraction(1).sub(chance))
+  not tails.tightest_below(moments, range, point).at_most.is_below(chance)
+    and not tails.tightest(moments, range, point).at_most.is_below(Fraction(1).sub(chance))
 }

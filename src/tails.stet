@@ -32,6 +32,30 @@ pub Guarantee is Shown {
 }
 
 internal fn tightest(moments: Moments, range: Range, threshold: Fraction) -> Guarantee {
+  claim limit_above(result.bound, moments, range, threshold) == result.at_most
+  claim every bound: Bound {
+    if limit_above(bound, moments, range, threshold) is some(limit) {
+      result.at_most.is_at_most(limit)
+    }
+  }
+
+  // Whole values have nothing between them, so their tail starts at a whole number.
+  tightest_from(moments, range, if range.is_whole { threshold.ceil() } else { threshold })
+}
+
+// The chance at or below a threshold is an upper tail of the mirror image.
+internal fn tightest_below(moments: Moments, range: Range, threshold: Fraction) -> Guarantee {
+  claim limit_below(result.bound, moments, range, threshold) == result.at_most
+  claim every bound: Bound {
+    if limit_below(bound, moments, range, threshold) is some(limit) {
+      result.at_most.is_at_most(limit)
+    }
+  }
+
+  tightest(moments.negated(), range.negated(), threshold.neg())
+}
+
+fn tightest_from(moments: Moments, range: Range, threshold: Fraction) -> Guarantee {
   claim limit_by(result.bound, moments, range, threshold) == result.at_most
   claim every bound: Bound {
     if limit_by(bound, moments, range, threshold) is some(limit) {
@@ -54,18 +78,6 @@ internal fn tightest(moments: Moments, range: Range, threshold: Fraction) -> Gua
   }
 
   best
-}
-
-// The chance at or below a threshold is an upper tail of the mirror image.
-internal fn tightest_below(moments: Moments, range: Range, threshold: Fraction) -> Guarantee {
-  claim limit_below(result.bound, moments, range, threshold) == result.at_most
-  claim every bound: Bound {
-    if limit_below(bound, moments, range, threshold) is some(limit) {
-      result.at_most.is_at_most(limit)
-    }
-  }
-
-  tightest(moments.negated(), range.negated(), threshold.neg())
 }
 
 // Returns none if the bound doesn't apply.
@@ -121,7 +133,17 @@ fn most_chance(variance: Fraction, gap: Fraction, height: Fraction, slack: Fract
   slack.div(slack.mul(variance.add(gap.squared()).div(variance)).add(height.squared()))
 }
 
-// The claims are written in terms of this definition.
+// The claims are written in terms of these definitions.
+
+spec fn limit_above(
+  bound: Bound,
+  moments: Moments,
+  range: Range,
+  threshold: Fraction,
+) -> Fraction? {
+  first = if range.is_whole { threshold.ceil() } else { threshold }
+  limit_by(bound, moments, range, first)
+}
 
 spec fn limit_below(
   bound: Bound,
@@ -129,5 +151,6 @@ spec fn limit_below(
   range: Range,
   threshold: Fraction,
 ) -> Fraction? {
-  limit_by(bound, moments.negated(), range.negated(), threshold.neg())
+  last = if range.is_whole { threshold.floor() } else { threshold }
+  limit_by(bound, moments.negated(), range.negated(), last.neg())
 }

@@ -17,15 +17,12 @@ fn exact(value: F64) -> Fraction {
   Fraction.from_float(value) else panic("an estimate is finite")
 }
 
-// A whole quantity that's at or below a point is at or below its floor too.
 fn is_too_low(quantity: Quantity, point: Fraction, chance: Fraction) -> Bool {
-  last = if quantity.range.is_whole { point.floor() } else { point }
-  quantity.chance_at_most(last).at_most.is_below(chance)
+  quantity.chance_at_most(point).at_most.is_below(chance)
 }
 
 fn is_too_high(quantity: Quantity, point: Fraction, chance: Fraction) -> Bool {
-  first = if quantity.range.is_whole { point.ceil() } else { point }
-  quantity.chance_at_least(first).at_most.is_below(Fraction(1).sub(chance))
+  quantity.chance_at_least(point).at_most.is_below(Fraction(1).sub(chance))
 }
 
 fn rules_out(quantity: Quantity, point: Fraction, chance: Fraction) -> Bool {

@@ -40,6 +40,11 @@ pub spec fn Table.fits(self, moments: Moments, range: Range) -> Bool {
     and (if range.high is some(high) {
       is_over(high, @mean + @high, @scale) and every row in @rows { row.distance <= @high }
     })
+    and (if range.is_whole { @has_whole_values() })
+}
+
+pub spec fn Table.has_whole_values(self) -> Bool {
+  @scale > 0 and every row in @rows { (@mean + row.distance) % @scale == 0 }
 }
 
 // Whether the chance of being at least `gap` above the mean is at most `limit`.
@@ -250,6 +255,41 @@ proof fn bound_is_sound(
   }
 }
 
+// No whole value is between a threshold and its ceiling.
+proof fn rounding_passes_no_value(
+  threshold: Fraction,
+  first: Fraction,
+  at: Int,
+  s: Int,
+  value: Int,
+) {
+  require first.is_ceiling_of(threshold), is_over(threshold, at, s), s > 0, value % s == 0
+  claim (value >= at) == (value >= first.top() * s)
+
+  ratio_sign(threshold, at, s)
+  prove (first.top() - 1) * s < at <= first.top() * s
+}
+
+proof fn rounding_keeps_tail(table: Table, threshold: Fraction, first: Fraction, gap: Int) {
+  spec first_gap = first.top() * table.scale - table.mean
+
+  require first.is_ceiling_of(threshold), is_over(threshold, table.mean + gap, table.scale)
+  require table.has_whole_values()
+
+  claim is_over(first, table.mean + first_gap, table.scale)
+  claim tables.tail(table.rows, first_gap) == tables.tail(table.rows, gap)
+
+  prove every row in table.rows { (row.distance >= gap) == (row.distance >= first_gap) } by {
+    rounding_passes_no_value(
+      threshold,
+      first,
+      table.mean + gap,
+      table.scale,
+      table.mean + row.distance,
+    )
+  }
+}
+
 // No table that has a quantity's moments and stays in its range beats the guarantee.
 pub proof fn guarantee_is_sound(
   table: Table,
@@ -263,7 +303,14 @@ pub proof fn guarantee_is_sound(
   claim table.tail_is_within(gap, tightest(moments, range, threshold).at_most)
 
   guarantee = tightest(moments, range, threshold)
-  bound_is_sound(table, guarantee.bound, moments, range, threshold, gap, guarantee.at_most)
+  if range.is_whole {
+    first = threshold.ceil()
+    first_gap = first.top() * table.scale - table.mean
+    rounding_keeps_tail(table, threshold, first, gap)
+    bound_is_sound(table, guarantee.bound, moments, range, first, first_gap, guarantee.at_most)
+  } else {
+    bound_is_sound(table, guarantee.bound, moments, range, threshold, gap, guarantee.at_most)
+  }
 }
 
 spec fn Table.mirrored(self) -> Table {
