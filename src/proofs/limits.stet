@@ -44,7 +44,6 @@ proof fn ceiling_holds(limit: Fraction, ceiling: Fraction, x: Rational) {
   claim ceiling.value().is_at_most(x) == limit.value().is_at_most(x)
 
   number = x.top / x.bottom
-  prove ceiling.value().is_at_most(x) == (ceiling.top() <= number)
   prove limit.value().is_at_most(x) == (limit.top() <= number * limit.bottom())
 }
 

@@ -63,7 +63,6 @@ internal proof fn within_is_a_part(within: Fraction, variance: Fraction, compone
     variance.equals(variance_of_mixture(components))
   claim within.is_at_most(variance)
 
-  unfold variance.equals(variance_of_mixture(components))
   spread_covers_within(components, mean_of_mixture(components))
   order.chain(within.value(), variance_within(components), variance_of_mixture(components))
 }
