@@ -1,4 +1,4 @@
-import moments { Estimate, Fraction, Moments, Quantity, Range }
+import moments { Estimate, Fraction, Moments, Outcome, Quantity, Range }
 import ./model { Descriptions, Rows, Steps, Value, Weight, build, coin }
 
 fn shaped(skewness: Fraction?, kurtosis: Fraction?, range: Range = Range {}) -> Quantity {
@@ -151,6 +151,18 @@ test "a printed estimate isn't rounded past a guarantee" {
   // It's guaranteed to be above 1000 more than 99 times in 100.
   steady = Quantity.from_moments("steady", Moments(Fraction(10_004, 10), Fraction(1, 10_000)))
   expect "{percentile(steady, 99)}" == "about 1000.4 (normal approximation)"
+}
+
+test "a printed estimate is rounded the other way before it's given more digits" {
+  mostly_a_third = Quantity.from_outcomes("x", [
+    Outcome { value: Fraction(1, 3), chance: Fraction(9, 10) },
+    Outcome { value: Fraction(1), chance: Fraction(1, 10) },
+  ])
+
+  expect "{percentile(mostly_a_third, 5)}"
+    == "about 0.3334 (shifted gamma approximation, adjusted to the guarantees)"
+  expect "{percentile(mostly_a_third.neg(), 95)}"
+    == "about -0.3334 (shifted gamma approximation, adjusted to the guarantees)"
 }
 
 // The exact number in an estimate's text, which may have an exponent.
