@@ -112,6 +112,16 @@ pub fn Quantity.chance_at_most(self, threshold: Fraction) -> Guarantee {
   tails.tightest_below(@moments, @range, threshold)
 }
 
+// A guaranteed limit on the chance that the quantity is strictly more than `threshold`.
+pub fn Quantity.chance_more_than(self, threshold: Fraction) -> Guarantee {
+  tails.more_than(@moments, @range, threshold)
+}
+
+// A guaranteed limit on the chance that the quantity is strictly less than `threshold`.
+pub fn Quantity.chance_less_than(self, threshold: Fraction) -> Guarantee {
+  tails.less_than(@moments, @range, threshold)
+}
+
 // Estimates the value that the quantity stays at or below with this chance, such as 95/100. It's no
 // guarantee, and can be far off for a quantity with few outcomes or several peaks.
 pub fn Quantity.approximate_percentile(self, chance: Fraction) -> Estimate fails Problem {

@@ -1,5 +1,5 @@
-// Guaranteed limits on the chance that a quantity is at or above a threshold. Each holds for every
-// quantity that has the given moments and stays in the given range.
+// Guaranteed limits on the chance that a quantity reaches or passes a threshold. Each holds for
+// every quantity that has the given moments and stays in the given range.
 
 part proofs/bounds
 
@@ -53,6 +53,27 @@ internal fn tightest_below(moments: Moments, range: Range, threshold: Fraction) 
   }
 
   tightest(moments.negated(), range.negated(), threshold.neg())
+}
+
+// The guarantee for a tail that leaves out its threshold.
+internal fn more_than(moments: Moments, range: Range, threshold: Fraction) -> Guarantee {
+  if range.is_whole {
+    return tightest(moments, range, threshold.floor().add(Fraction(1)))
+  }
+
+  if range.high == threshold {
+    return Guarantee { at_most: Fraction(0), bound: :out_of_range }
+  }
+
+  if moments.mean == threshold and moments.variance.is_zero() {
+    return Guarantee { at_most: Fraction(0), bound: :cantelli }
+  }
+
+  tightest(moments, range, threshold)
+}
+
+internal fn less_than(moments: Moments, range: Range, threshold: Fraction) -> Guarantee {
+  more_than(moments.negated(), range.negated(), threshold.neg())
 }
 
 fn tightest_from(moments: Moments, range: Range, threshold: Fraction) -> Guarantee {

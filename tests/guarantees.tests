@@ -139,3 +139,81 @@ test "wholeness rounds a threshold into its tail, and changes nothing else" (
   expect quantity.chance_at_least(threshold) == plain.chance_at_least(threshold.ceil())
   expect quantity.chance_at_most(threshold) == plain.chance_at_most(threshold.floor())
 }
+
+test "more than a count's threshold starts at the next whole number" {
+  breakdowns = Quantity.poisson("breakdowns", Fraction(3, 10))
+  expect breakdowns.chance_more_than(each(Fraction(1), Fraction(19, 10)))
+    == limit(:four_moments, 1800, 27_061)
+  expect breakdowns.chance_less_than(Fraction(0)) == limit(:out_of_range, 0)
+}
+
+test "nothing is past the end of a range, though something may be at it" {
+  halves = coin().add(Quantity.constant(Fraction(1, 2)))
+  expect halves.chance_more_than(Fraction(3, 2)) == limit(:out_of_range, 0)
+  expect halves.chance_less_than(Fraction(1, 2)) == limit(:out_of_range, 0)
+  expect halves.chance_at_least(Fraction(3, 2)).at_most == Fraction(1, 2)
+}
+
+test "a quantity that doesn't vary is never more or less than its mean" {
+  fixed = Quantity.from_moments("fixed", Moments(Fraction(5), Fraction(0)))
+  expect fixed.chance_more_than(Fraction(5)) == limit(:cantelli, 0)
+  expect fixed.chance_less_than(Fraction(5)) == limit(:cantelli, 0)
+  expect fixed.chance_more_than(Fraction(49, 10)) == limit(:trivial, 1)
+
+  // The end of a range is looked at first.
+  half = Fraction(1, 2)
+  expect Quantity.constant(half).chance_more_than(half) == limit(:out_of_range, 0)
+  expect Quantity.constant(half).chance_less_than(half) == limit(:out_of_range, 0)
+}
+
+test "the real chance of passing a threshold is never above its guarantee" (
+  start: Rows,
+  steps: Steps,
+  descriptions: Descriptions,
+  pick: u16,
+) {
+  both = build(start, steps, descriptions[..each(0, 4)])
+  values = both.chances.keys()
+  for nudge in [Fraction(-1, 1000), Fraction(0), Fraction(1, 1000)] {
+    threshold = values[Int(pick) % values.size].add(nudge)
+    above = average(both.chances, x => one_if(threshold.is_below(x)))
+    below = average(both.chances, x => one_if(x.is_below(threshold)))
+    expect not both.quantity.chance_more_than(threshold).at_most.is_below(above)
+    expect not both.quantity.chance_less_than(threshold).at_most.is_below(below)
+  }
+}
+
+test "leaving out a threshold changes its guarantee only where that's known to matter" (
+  start: Rows,
+  steps: Steps,
+  descriptions: Descriptions,
+  tenths: Tenths,
+) {
+  quantity = build(start, steps, descriptions[..each(0, 4)]).quantity
+  Range { low, high, is_whole } = quantity.range
+  mean = quantity.mean()
+  for x in [mean, mean.floor().add(Fraction(tenths, 10)), low else mean, high else mean] {
+    is_certain = x == mean and quantity.variance().is_zero()
+    expect quantity.chance_more_than(x)
+      == if is_whole {
+        quantity.chance_at_least(if x.is_whole() { x.add(Fraction(1)) } else { x })
+      } else if x == high {
+        limit(:out_of_range, 0)
+      } else if is_certain {
+        limit(:cantelli, 0)
+      } else {
+        quantity.chance_at_least(x)
+      }
+
+    expect quantity.chance_less_than(x)
+      == if is_whole {
+        quantity.chance_at_most(if x.is_whole() { x.sub(Fraction(1)) } else { x })
+      } else if x == low {
+        limit(:out_of_range, 0)
+      } else if is_certain {
+        limit(:cantelli, 0)
+      } else {
+        quantity.chance_at_most(x)
+      }
+  }
+}
