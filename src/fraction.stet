@@ -183,6 +183,17 @@ pub fn Fraction.to_fixed(self, places: Size, rounding: Round = :half_even) -> Te
   if places == 0 { "{sign}{digits}" } else { "{sign}{digits[..point]}.{digits[point..]}" }
 }
 
+// Writes the fraction with no rounding: as "143.6" if its decimal ends, and otherwise as "431/3".
+internal fn Fraction.to_exact_text(self) -> Text {
+  // A decimal that ends has a place for each 2 or each 5 in the denominator, so this is enough.
+  places = @denominator.magnitude.bit_length()
+  if not @mul(Fraction.from_decimal(1, places)).is_whole() { return @text() }
+
+  digits = @to_fixed(places)
+  last = digits.bytes.find_last_where(byte => byte != '0') else panic("a decimal has a point")
+  digits[..last + 1].trim_suffix(".")
+}
+
 // Returns `digits` times ten to the `exponent`.
 internal fn Fraction.from_decimal(digits: Int, exponent: Int) -> Fraction {
   Fraction.of_integers(

@@ -66,6 +66,27 @@ test "a decimal is rounded as asked" {
   expect Fraction(5, 2).to_fixed(0) == "2"
 }
 
+test "exact text is a decimal if that ends, and otherwise a fraction" {
+  expect Fraction(0).to_exact_text() == "0"
+  expect Fraction(-300).to_exact_text() == "-300"
+  expect Fraction(1436, 10).to_exact_text() == "143.6"
+  expect Fraction(-1, 1024).to_exact_text() == "-0.0009765625"
+  expect Fraction(3, 3125).to_exact_text() == "0.00096"
+  expect Fraction(431, 3).to_exact_text() == "431/3"
+  expect Fraction(-1, 30).to_exact_text() == "-1/30"
+}
+
+type Exponent = Int where 0 <= it <= 18
+
+test "exact text reads back, and has no zero to spare" (top: Int, twos: Exponent, fives: Exponent) {
+  other_factor = each(1, 7)
+  fraction = Fraction(top, 2.pow(twos) * 5.pow(fives) * other_factor)
+  text = fraction.to_exact_text()
+  expect Fraction.parse(text) == fraction
+  expect text.has('/') == (top % other_factor != 0)
+  expect not (text.has('.') and text.ends_with("0")) and not text.ends_with(".")
+}
+
 test "a float comes back unchanged" (number: F64) {
   expect Fraction.from_float(number)?.to_float() == if number.is_finite() { number } else { none }
 }
