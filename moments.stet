@@ -3,6 +3,7 @@
 pub module
 
 import ./src/breakdown
+import ./src/capacity
 import ./src/fraction
 import ./src/percentiles
 import ./src/problem
@@ -42,13 +43,19 @@ pub type Guarantee = tails.Guarantee
 // The inequality that a guarantee comes from.
 pub type Bound = tails.Bound
 
+// A level that's guaranteed to be exceeded with no more than a given risk.
+pub type SafeCapacity = capacity.SafeCapacity
+
+// A level that's guaranteed to be missed with no more than a given risk.
+pub type SafeFloor = capacity.SafeFloor
+
 // An approximate percentile, which is no guarantee.
 pub type Estimate = percentiles.Estimate
 
 // The curve that an estimate was read from.
 pub type Method = percentiles.Method
 
-// Why a description or a combination was refused.
+// Why a description, a combination or a question was refused.
 pub type Problem = problem.Problem
 
 // The numbers that the claims write formulas in. Only a proof can use one.

@@ -1,4 +1,4 @@
-// Why a description or a combination was refused.
+// Why a description, a combination or a question was refused.
 
 import ./fraction { Fraction }
 
@@ -13,6 +13,9 @@ pub type Problem =
   | shared_source(Text)
   | chance_out_of_range
   | too_large_for_float
+  | risk_out_of_range
+  | step_not_positive
+  | risk_never_zero
 
 pub Problem is Shown {
   fn text(self) -> Text {
@@ -29,6 +32,9 @@ pub Problem is Shown {
         "a percentile's chance has to be between 0 and 1, by a margin that a float can hold"
       :too_large_for_float =>
         "the quantity is too large or too skewed to estimate in floating point"
+      :risk_out_of_range => "a risk has to be at least 0, and below 1"
+      :step_not_positive => "a step has to be positive"
+      :risk_never_zero => "a risk of 0 can't be guaranteed on this side of the quantity"
     }
   }
 }

@@ -3,6 +3,7 @@
 part proofs/outcomes, proofs/thresholds
 
 import ./breakdown { Breakdown, break_down }
+import ./capacity { SafeCapacity, SafeFloor }
 import ./formulas
 import ./fraction { Fraction, products_agree, restate, sums_agree }
 import ./percentiles { Estimate }
@@ -120,6 +121,18 @@ pub fn Quantity.chance_more_than(self, threshold: Fraction) -> Guarantee {
 // A guaranteed limit on the chance that the quantity is strictly less than `threshold`.
 pub fn Quantity.chance_less_than(self, threshold: Fraction) -> Guarantee {
   tails.less_than(@moments, @range, threshold)
+}
+
+// The least multiple of `step` that the quantity is guaranteed to exceed with a chance of at most
+// `risk`, such as 1/20. A risk of 0 is refused if no multiple can guarantee it.
+pub fn Quantity.safe_capacity(self, risk: Fraction, step: Fraction) -> SafeCapacity fails Problem {
+  capacity.safe_capacity(@moments, @range, risk, step)
+}
+
+// The greatest multiple of `step` that the quantity is guaranteed to fall short of with a chance of
+// at most `risk`. A risk of 0 is refused if no multiple can guarantee it.
+pub fn Quantity.safe_floor(self, risk: Fraction, step: Fraction) -> SafeFloor fails Problem {
+  capacity.safe_floor(@moments, @range, risk, step)
 }
 
 // Estimates the value that the quantity stays at or below with this chance, such as 95/100. It's no

@@ -76,6 +76,13 @@ internal fn less_than(moments: Moments, range: Range, threshold: Fraction) -> Gu
   more_than(moments.negated(), range.negated(), threshold.neg())
 }
 
+// Whether a threshold that's high enough has a guarantee of 0. A bound that applies is either 0 or
+// never gets there, and the four-moment bound is 0 just for a quantity with two outcomes.
+internal fn reaches_zero(moments: Moments, range: Range) -> Bool {
+  if range.high is not none or moments.variance.is_zero() { return true }
+  moments.third is some(third) and moments.fourth == least_fourth(moments.variance, third)
+}
+
 fn tightest_from(moments: Moments, range: Range, threshold: Fraction) -> Guarantee {
   claim limit_by(result.bound, moments, range, threshold) == result.at_most
   claim every bound: Bound {
