@@ -2,6 +2,7 @@
 
 pub module
 
+import ./src/averages
 import ./src/breakdown
 import ./src/capacity
 import ./src/fraction
@@ -48,6 +49,12 @@ pub type SafeCapacity = capacity.SafeCapacity
 
 // A level that's guaranteed to be missed with no more than a given risk.
 pub type SafeFloor = capacity.SafeFloor
+
+// A limit that an average overtime or idle time is sure not to exceed.
+pub type AverageLimit = averages.AverageLimit
+
+// The inequality that an average's limit comes from.
+pub type AverageBound = averages.AverageBound
 
 // An approximate percentile, which is no guarantee.
 pub type Estimate = percentiles.Estimate

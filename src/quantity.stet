@@ -2,6 +2,7 @@
 
 part proofs/outcomes, proofs/thresholds
 
+import ./averages { AverageLimit }
 import ./breakdown { Breakdown, break_down }
 import ./capacity { SafeCapacity, SafeFloor }
 import ./formulas
@@ -133,6 +134,19 @@ pub fn Quantity.safe_capacity(self, risk: Fraction, step: Fraction) -> SafeCapac
 // at most `risk`. A risk of 0 is refused if no multiple can guarantee it.
 pub fn Quantity.safe_floor(self, risk: Fraction, step: Fraction) -> SafeFloor fails Problem {
   capacity.safe_floor(@moments, @range, risk, step)
+}
+
+// A guaranteed limit on how far the quantity is above `capacity`, averaged over all outcomes, with
+// 0 for those that aren't above it. The limit is rounded up to a multiple of `step`.
+pub fn Quantity.average_overtime(self, capacity: Fraction, step: Fraction) -> AverageLimit
+    fails Problem {
+  averages.overtime(@moments, @range, capacity, step)
+}
+
+// The same for how far the quantity is below `capacity`.
+pub fn Quantity.average_idle_time(self, capacity: Fraction, step: Fraction) -> AverageLimit
+    fails Problem {
+  averages.idle_time(@moments, @range, capacity, step)
 }
 
 // Estimates the value that the quantity stays at or below with this chance, such as 95/100. It's no
