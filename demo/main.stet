@@ -1,4 +1,5 @@
-// How much work will a repair shop have tomorrow? All times are in minutes.
+// How much work will a repair shop have tomorrow, and what should it staff? All times are in
+// minutes.
 
 import moments { Branch, Fraction, Moments, Outcome, Quantity, Range }
 
@@ -51,6 +52,14 @@ fn main() {
   for minutes in [480, 720, 960] {
     Console.print("  {minutes} or more: {day.chance_at_least(Fraction(minutes))}")
   }
+
+  (risk, shift_step, budget_step) = (Fraction(1, 20), Fraction(15), Fraction(1, 10))
+  capacity = day.safe_capacity(risk, shift_step)
+  Console.print("Guaranteed plan, to be overrun on at most one day in twenty")
+  Console.print("  capacity: {capacity}")
+  Console.print("  overtime: {day.average_overtime(capacity.value, budget_step)}")
+  Console.print("  idle time: {day.average_idle_time(capacity.value, budget_step)}")
+  Console.print("  floor: {day.safe_floor(risk, shift_step)}")
 
   Console.print("Approximate")
   for percent in [50, 95, 99] {

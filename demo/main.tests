@@ -19,6 +19,11 @@ test "the demo keeps its guarantees and its estimates apart" {
       480 or more: at most 59.86% (Cantelli's bound)
       720 or more: at most 10.27% (the four-moment bound)
       960 or more: at most 1.38% (the four-moment bound)
+    Guaranteed plan, to be overrun on at most one day in twenty
+      capacity: 810, exceeded with a chance of at most 4.53% (the four-moment bound)
+      overtime: at most 2.5 on average (the fourth-power bound)
+      idle time: at most 456.1 on average (the fourth-power bound)
+      floor: 15, missed with a chance of at most 4.44% (the four-moment bound)
     Approximate
       50th percentile: about 333.8 (shifted gamma approximation)
       95th percentile: about 637.2 (shifted gamma approximation)
