@@ -79,6 +79,27 @@ fn unlike_fractions() -> Bool {
   total.variance().to_fixed(4) == "1.6444" and total.breakdown().inputs[0].source == "coin 1"
 }
 
+// Plans README.md's day, and checks that one step less isn't guaranteed.
+fn tiny_risk() -> Bool {
+  risk = Fraction(1, 1_000_000_000_000_000).squared()
+  (step, limit) = (Fraction(1, 1_000_000_000), 500ms)
+  minutes = Quantity.from_outcomes("job size", [
+    Outcome { value: Fraction(10), chance: Fraction(3, 4) },
+    Outcome { value: Fraction(50), chance: Fraction(1, 4) },
+  ])
+
+  day = Quantity.random_sum(Quantity.poisson("jobs", Fraction(12)), minutes)
+  start = Clock.monotonic()
+  capacity = day.safe_capacity(risk, step)
+  floor = day.safe_floor(risk, step)
+  overtime = day.average_overtime(capacity.value, step)
+  if Clock.monotonic() - start > limit { fail TooSlow { model: "a tiny risk", terms: 1, limit } }
+  not risk.is_below(capacity.guarantee.at_most)
+    and risk.is_below(day.chance_more_than(capacity.value.sub(step)).at_most)
+    and floor.value.is_zero()
+    and overtime.at_most == step
+}
+
 fn main() {
   start = Clock.monotonic()
   check("a long sum", long_sum)
@@ -91,4 +112,5 @@ fn main() {
   check("a long table", long_table)
   check("a long product", long_product)
   check("unlike fractions", unlike_fractions)
+  check("a tiny risk", tiny_risk)
 }
