@@ -116,11 +116,15 @@ pub fn Quantity.chance_at_most(self, threshold: Fraction) -> Guarantee {
 
 // A guaranteed limit on the chance that the quantity is strictly more than `threshold`.
 pub fn Quantity.chance_more_than(self, threshold: Fraction) -> Guarantee {
+  claim result == tails.more_than(@moments, @range, threshold)
+
   tails.more_than(@moments, @range, threshold)
 }
 
 // A guaranteed limit on the chance that the quantity is strictly less than `threshold`.
 pub fn Quantity.chance_less_than(self, threshold: Fraction) -> Guarantee {
+  claim result == tails.less_than(@moments, @range, threshold)
+
   tails.less_than(@moments, @range, threshold)
 }
 

@@ -1,7 +1,7 @@
 // Guaranteed limits on the chance that a quantity reaches or passes a threshold. Each holds for
 // every quantity that has the given moments and stays in the given range.
 
-part proofs/bounds
+part proofs/bounds, proofs/strict
 
 import ./fraction { Fraction, order_is_transitive }
 import ./proofs/ratios {

@@ -107,3 +107,8 @@ pub proof fn ratio_order(a: Fraction, b: Fraction, a_top: Int, b_top: Int, botto
   prove (b.top() * a.bottom() - a.top() * b.bottom()) * bottom
     == (b_top - a_top) * a.bottom() * b.bottom()
 }
+
+pub proof fn ratio_is_unique(a: Fraction, top: Int, other_top: Int, bottom: Int) {
+  require is_over(a, top, bottom), is_over(a, other_top, bottom)
+  claim top == other_top
+}

@@ -33,6 +33,11 @@ pub proof fn tail_is_a_part(rows: [Row], gap: Int) {
   claim if every row in rows { row.distance < gap } { tail(rows, gap) == 0 }
 }
 
+pub proof fn tail_shrinks(rows: [Row], gap: Int) {
+  require has_weights(rows)
+  claim tail(rows, gap + 1) <= tail(rows, gap)
+}
+
 pub proof fn markov_holds(rows: [Row], low: Int, gap: Int) {
   require has_weights(rows), every row in rows { row.distance >= low }
   claim tail(rows, gap) * (gap - low) <= sum1(rows) - low * sum0(rows)
