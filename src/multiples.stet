@@ -1,12 +1,22 @@
 // The multiples of a step, which a plan's answers are chosen from.
 
+part proofs/multiples
+
 import ./fraction { Fraction }
+import ./proofs/ratios { ratio_covers, ratio_is_under, ratio_sum }
 
 // Returns the least multiple of the step that isn't below the number.
 internal fn round_up(number: Fraction, step: Fraction) -> Fraction {
   require step.is_positive()
+  claim is_multiple(result, step)
+  claim number.is_at_most(result)
 
-  number.div(step).ceil().mul(step)
+  steps = number.div(step)
+  count = steps.ceil()
+  multiple = count.mul(step)
+  proof product_is_multiple(multiple, step, count.top())
+  proof rounding_is_upward(number, step, steps, count, multiple)
+  multiple
 }
 
 // Returns the least multiple of the step that's enough. There has to be one, and all that's above
@@ -17,23 +27,40 @@ internal fn least_multiple(
   is_enough: fn(Fraction) -> Bool,
 ) -> Fraction {
   require step.is_positive()
+  claim is_multiple(result, step)
+  claim is_enough(result) and not is_enough(result.sub(step))
+
+  proof step_is_multiple(step)
 
   // Move away from the guess in strides that double, until there's a multiple on each side.
   var enough = round_up(guess, step), short = enough, stride = step
   while is_enough(short) {
+    invariant is_multiple(stride, step)
+
     short = short.sub(stride)
-    stride = stride.times(2)
+    stride = stride.add(stride)
   }
 
   while not is_enough(enough) {
+    invariant is_multiple(stride, step) and is_multiple(enough, step)
+
     enough = enough.add(stride)
-    stride = stride.times(2)
+    stride = stride.add(stride)
   }
 
   while enough.sub(step) != short {
+    invariant is_enough(enough) and not is_enough(short) and is_multiple(enough, step)
+
     middle = round_up(short.add(enough).div(Fraction(2)), step)
     if is_enough(middle) { enough = middle } else { short = middle }
   }
 
   enough
+}
+
+// The claims are written in terms of this definition.
+
+pub spec fn is_multiple(number: Fraction, step: Fraction) -> Bool {
+  opaque
+  step.top() > 0 and (number.top() * step.bottom()) % (number.bottom() * step.top()) == 0
 }

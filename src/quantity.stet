@@ -4,7 +4,7 @@ part proofs/outcomes, proofs/thresholds
 
 import ./averages { AverageLimit }
 import ./breakdown { Breakdown, break_down }
-import ./capacity { SafeCapacity, SafeFloor }
+import ./capacity { SafeCapacity, SafeFloor, is_risk }
 import ./formulas
 import ./fraction { Fraction, products_agree, restate, sums_agree }
 import ./percentiles { Estimate }
@@ -131,12 +131,30 @@ pub fn Quantity.chance_less_than(self, threshold: Fraction) -> Guarantee {
 // The least multiple of `step` that the quantity is guaranteed to exceed with a chance of at most
 // `risk`, such as 1/20. A risk of 0 is refused if no multiple can guarantee it.
 pub fn Quantity.safe_capacity(self, risk: Fraction, step: Fraction) -> SafeCapacity fails Problem {
+  claim (fails :risk_out_of_range) == not is_risk(risk)
+  claim (fails :step_not_positive) == (is_risk(risk) and step.top() <= 0)
+  claim if is_risk(risk) and step.top() > 0 {
+    succeeds or (risk.top() == 0 and fails :risk_never_zero)
+  }
+
+  claim if succeeds {
+    result == capacity.safe_capacity(@moments, @range, risk, step)
+  }
+
   capacity.safe_capacity(@moments, @range, risk, step)
 }
 
 // The greatest multiple of `step` that the quantity is guaranteed to fall short of with a chance of
 // at most `risk`. A risk of 0 is refused if no multiple can guarantee it.
 pub fn Quantity.safe_floor(self, risk: Fraction, step: Fraction) -> SafeFloor fails Problem {
+  claim (fails :risk_out_of_range) == not is_risk(risk)
+  claim (fails :step_not_positive) == (is_risk(risk) and step.top() <= 0)
+  claim if is_risk(risk) and step.top() > 0 {
+    succeeds or (risk.top() == 0 and fails :risk_never_zero)
+  }
+
+  claim if succeeds { result == capacity.safe_floor(@moments, @range, risk, step) }
+
   capacity.safe_floor(@moments, @range, risk, step)
 }
 

@@ -73,6 +73,8 @@ internal fn more_than(moments: Moments, range: Range, threshold: Fraction) -> Gu
 }
 
 internal fn less_than(moments: Moments, range: Range, threshold: Fraction) -> Guarantee {
+  claim result == more_than(moments.negated(), range.negated(), threshold.neg())
+
   more_than(moments.negated(), range.negated(), threshold.neg())
 }
 

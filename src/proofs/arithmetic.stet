@@ -61,3 +61,35 @@ proof fn signs_agree(a: Fraction, x: Rational) {
   about a.equals(x)
   claim (a.top() == 0) == (x.top == 0) and (a.top() > 0) == (x.top > 0)
 }
+
+// The next two give the very same fraction, and not just its value, so any function treats it
+// alike.
+internal proof fn negation_undoes(a: Fraction, negation: Fraction) {
+  require a.neg() returns _, negation == a.neg()
+  claim if negation.neg() returns back { back == a }
+
+  if negation.neg() returns back { back.numerator.equals_by_value(a.numerator) }
+}
+
+internal proof fn negation_distributes(a: Fraction, negation: Fraction, b: Fraction) {
+  require a.neg() returns _, negation == a.neg(), a.sub(b) returns _
+  claim if negation.add(b).neg() returns back { back == a.sub(b) }
+
+  if negation.add(b).neg() returns back {
+    // The two are reduced by the same divisor, since their numerators have the same size.
+    of_sum = negation.numerator.mul(b.denominator).add(b.numerator.mul(a.denominator))
+    of_difference = a.numerator.mul(b.denominator).add(b.neg().numerator.mul(a.denominator))
+    prove of_sum.value() == -of_difference.value()
+    of_sum.magnitude.equals_by_value(of_difference.magnitude)
+    prove back.denominator == a.sub(b).denominator
+    tops_agree(back, a.sub(b), of_difference.value(), a.bottom() * b.bottom())
+  }
+}
+
+proof fn tops_agree(a: Fraction, b: Fraction, top: Int, bottom: Int) {
+  require a.is_ratio(top, bottom), b.is_ratio(top, bottom), bottom > 0
+  require a.denominator == b.denominator
+  claim a == b
+
+  a.numerator.equals_by_value(b.numerator)
+}

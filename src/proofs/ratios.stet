@@ -112,3 +112,8 @@ pub proof fn ratio_is_unique(a: Fraction, top: Int, other_top: Int, bottom: Int)
   require is_over(a, top, bottom), is_over(a, other_top, bottom)
   claim top == other_top
 }
+
+pub proof fn ratio_is_under(a: Fraction, top: Int, bottom: Int, part: Int, whole: Int) {
+  require is_over(a, top, bottom), a.top() * whole <= part * a.bottom()
+  claim top * whole <= part * bottom
+}
