@@ -2,7 +2,7 @@
 // In this file, `gap` is the capacity's distance above the mean.
 
 import ./fraction { Fraction }
-import ./multiples { least_multiple, round_up }
+import ./multiples { round_up }
 import ./problem { Problem }
 import ./range { Range }
 import ./summary { Moments }
@@ -71,15 +71,19 @@ fn by_range(mean: Fraction, range: Range, capacity: Fraction) -> Fraction? {
   }
 }
 
-// Returns (√(variance + gap²) - gap) / 2, rounded up to a multiple of the step. The root is seldom
-// a fraction, so it only gives a guess, and comparing squares settles the last step.
+// Returns (√(variance + gap²) - gap) / 2, rounded up to a multiple of the step.
 fn scarf(variance: Fraction, gap: Fraction, step: Fraction) -> Fraction {
-  square = variance.add(gap.squared())
-  root = square.div(step.squared()).floor_sqrt().mul(step)
-  least_multiple(step, root.sub(gap).div(Fraction(2)), limit => {
-    reach = limit.times(2).add(gap)
-    not reach.is_negative() and not reach.squared().is_below(square)
-  })
+  // The root is seldom a fraction. This is less than a step under it, so the loop runs at most once.
+  root = variance.add(gap.squared()).div(step.squared()).floor_sqrt().mul(step)
+  var limit = round_up(root.sub(gap).div(Fraction(2)), step)
+  while not covers_scarf(limit, variance, gap) { limit = limit.add(step) }
+  limit
+}
+
+// Whether the limit is at least Scarf's bound. Comparing squares settles that exactly.
+fn covers_scarf(limit: Fraction, variance: Fraction, gap: Fraction) -> Bool {
+  root = limit.add(limit).add(gap)
+  not root.is_negative() and not root.squared().is_below(variance.add(gap.squared()))
 }
 
 // An outcome that's y from the mean is at most 27 y⁴ / (256 |gap|³) past the capacity, on the side
