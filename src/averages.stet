@@ -1,11 +1,20 @@
 // Guaranteed limits on how far a quantity is above or below a capacity, averaged over all outcomes.
 // In this file, `gap` is the capacity's distance above the mean.
 
+part proofs/overtime
+
 import ./fraction { Fraction }
-import ./multiples { round_up }
+import ./multiples { is_multiple, round_up }
 import ./problem { Problem }
+import ./proofs/excesses
+import ./proofs/ratios {
+  is_over, larger_covers, ratio_covers, ratio_difference, ratio_product, ratio_quotient, ratio_sign,
+  ratio_sum, same_ratio,
+}
+import ./proofs/tables
 import ./range { Range }
 import ./summary { Moments }
+import ./tails { Table }
 
 // If two bounds are equally tight once they're rounded, a limit names the earlier one.
 pub table AverageBound | title: Str {
@@ -73,10 +82,21 @@ fn by_range(mean: Fraction, range: Range, capacity: Fraction) -> Fraction? {
 
 // Returns (√(variance + gap²) - gap) / 2, rounded up to a multiple of the step.
 fn scarf(variance: Fraction, gap: Fraction, step: Fraction) -> Fraction {
-  // The root is seldom a fraction. This is less than a step under it, so the loop runs at most once.
+  require step.is_positive()
+  claim is_multiple(result, step)
+  claim covers_scarf(result, variance, gap) returns _ and covers_scarf(result, variance, gap)
+
+  // The root is seldom a fraction. This is less than a step under it, so the loop runs at most
+  // once.
   root = variance.add(gap.squared()).div(step.squared()).floor_sqrt().mul(step)
+  proof multiples.step_is_multiple(step)
   var limit = round_up(root.sub(gap).div(Fraction(2)), step)
-  while not covers_scarf(limit, variance, gap) { limit = limit.add(step) }
+  while not covers_scarf(limit, variance, gap) {
+    invariant is_multiple(limit, step)
+
+    limit = limit.add(step)
+  }
+
   limit
 }
 

@@ -5,7 +5,7 @@ part proofs/risks
 import ./fraction { Fraction, negation_distributes, negation_undoes }
 import ./multiples { is_multiple, least_multiple, negation_is_multiple }
 import ./problem { Problem }
-import ./proofs/ratios { is_over, ratio_covers }
+import ./proofs/ratios { is_over, larger_covers }
 import ./proofs/tables
 import ./range { Range }
 import ./summary { Moments }

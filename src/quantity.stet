@@ -7,6 +7,7 @@ import ./breakdown { Breakdown, break_down }
 import ./capacity { SafeCapacity, SafeFloor, is_risk }
 import ./formulas
 import ./fraction { Fraction, products_agree, restate, sums_agree }
+import ./multiples { is_multiple }
 import ./percentiles { Estimate }
 import ./problem { Problem }
 import ./range { Range, are_draws, random_sum_holds }
@@ -162,12 +163,32 @@ pub fn Quantity.safe_floor(self, risk: Fraction, step: Fraction) -> SafeFloor fa
 // 0 for those that aren't above it. The limit is rounded up to a multiple of `step`.
 pub fn Quantity.average_overtime(self, capacity: Fraction, step: Fraction) -> AverageLimit
     fails Problem {
+  claim if step.top() > 0 {
+    succeeds and is_multiple(result.at_most, step)
+  } else {
+    fails :step_not_positive
+  }
+
+  claim if succeeds {
+    result == averages.overtime(@moments, @range, capacity, step)
+  }
+
   averages.overtime(@moments, @range, capacity, step)
 }
 
 // The same for how far the quantity is below `capacity`.
 pub fn Quantity.average_idle_time(self, capacity: Fraction, step: Fraction) -> AverageLimit
     fails Problem {
+  claim if step.top() > 0 {
+    succeeds and is_multiple(result.at_most, step)
+  } else {
+    fails :step_not_positive
+  }
+
+  claim if succeeds {
+    result == averages.idle_time(@moments, @range, capacity, step)
+  }
+
   averages.idle_time(@moments, @range, capacity, step)
 }
 

@@ -313,7 +313,7 @@ pub proof fn guarantee_is_sound(
   }
 }
 
-spec fn Table.mirrored(self) -> Table {
+internal spec fn Table.mirrored(self) -> Table {
   Table {
     ..self,
     rows: tables.mirrored(@rows),
@@ -324,7 +324,7 @@ spec fn Table.mirrored(self) -> Table {
   }
 }
 
-proof fn mirror_fits(table: Table, moments: Moments, range: Range) {
+internal proof fn mirror_fits(table: Table, moments: Moments, range: Range) {
   require table.fits(moments, range), moments.negated() returns _, range.negated() returns _
   claim table.mirrored().fits(moments.negated(), range.negated())
 

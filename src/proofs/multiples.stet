@@ -16,7 +16,7 @@ spec fn count_of(multiple: Fraction, step: Fraction) -> Int {
   multiple.top() * step.bottom() / (multiple.bottom() * step.top())
 }
 
-proof fn step_is_multiple(step: Fraction) {
+internal proof fn step_is_multiple(step: Fraction) {
   require step.top() > 0
   claim is_multiple(step, step)
 

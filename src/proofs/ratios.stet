@@ -101,8 +101,8 @@ pub proof fn ratio_covers(a: Fraction, top: Int, bottom: Int, part: Int, whole: 
 }
 
 pub proof fn ratio_order(a: Fraction, b: Fraction, a_top: Int, b_top: Int, bottom: Int) {
-  require is_over(a, a_top, bottom), is_over(b, b_top, bottom), not b.is_at_most(a)
-  claim a_top < b_top
+  require is_over(a, a_top, bottom), is_over(b, b_top, bottom)
+  claim b.is_at_most(a) == (b_top <= a_top)
 
   prove (b.top() * a.bottom() - a.top() * b.bottom()) * bottom
     == (b_top - a_top) * a.bottom() * b.bottom()
@@ -116,4 +116,9 @@ pub proof fn ratio_is_unique(a: Fraction, top: Int, other_top: Int, bottom: Int)
 pub proof fn ratio_is_under(a: Fraction, top: Int, bottom: Int, part: Int, whole: Int) {
   require is_over(a, top, bottom), a.top() * whole <= part * a.bottom()
   claim top * whole <= part * bottom
+}
+
+pub proof fn larger_covers(a: Fraction, larger: Fraction, part: Int, whole: Int) {
+  require a.is_at_most(larger), whole > 0, part * a.bottom() <= a.top() * whole
+  claim part * larger.bottom() <= larger.top() * whole
 }

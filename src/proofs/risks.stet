@@ -18,7 +18,7 @@ pub proof fn capacity_is_safe(
   claim table.more_than_is_within(gap, risk)
 
   tails.more_than_is_sound(table, moments, range, found.value, gap)
-  risk_covers(
+  larger_covers(
     found.guarantee.at_most,
     risk,
     tables.tail(table.rows, gap + 1),
@@ -42,15 +42,10 @@ pub proof fn floor_is_safe(
   claim table.less_than_is_within(gap, risk)
 
   tails.less_than_is_sound(table, moments, range, found.value, gap)
-  risk_covers(
+  larger_covers(
     found.guarantee.at_most,
     risk,
     tables.lower_tail(table.rows, gap - 1),
     tables.sum0(table.rows),
   )
-}
-
-proof fn risk_covers(limit: Fraction, risk: Fraction, part: Int, whole: Int) {
-  require limit.is_at_most(risk), whole > 0, part * limit.bottom() <= limit.top() * whole
-  claim part * risk.bottom() <= risk.top() * whole
 }
