@@ -91,11 +91,7 @@ fn scarf(variance: Fraction, gap: Fraction, step: Fraction) -> Fraction {
   root = variance.add(gap.squared()).div(step.squared()).floor_sqrt().mul(step)
   proof multiples.step_is_multiple(step)
   var limit = round_up(root.sub(gap).div(Fraction(2)), step)
-  while not covers_scarf(limit, variance, gap) {
-    invariant is_multiple(limit, step)
-
-    limit = limit.add(step)
-  }
+  while not covers_scarf(limit, variance, gap) { limit = limit.add(step) }
 
   limit
 }

@@ -14,7 +14,6 @@ internal fn round_up(number: Fraction, step: Fraction) -> Fraction {
   steps = number.div(step)
   count = steps.ceil()
   multiple = count.mul(step)
-  proof product_is_multiple(multiple, step, count.top())
   proof rounding_is_upward(number, step, steps, count, multiple)
   multiple
 }
@@ -29,8 +28,6 @@ internal fn least_multiple(
   require step.is_positive()
   claim is_multiple(result, step)
   claim is_enough(result) and not is_enough(result.sub(step))
-
-  proof step_is_multiple(step)
 
   // Move away from the guess in strides that double, until there's a multiple on each side.
   var enough = round_up(guess, step), short = enough, stride = step

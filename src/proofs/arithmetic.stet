@@ -67,8 +67,6 @@ proof fn signs_agree(a: Fraction, x: Rational) {
 internal proof fn negation_undoes(a: Fraction, negation: Fraction) {
   require a.neg() returns _, negation == a.neg()
   claim if negation.neg() returns back { back == a }
-
-  if negation.neg() returns back { back.numerator.equals_by_value(a.numerator) }
 }
 
 internal proof fn negation_distributes(a: Fraction, negation: Fraction, b: Fraction) {

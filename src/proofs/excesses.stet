@@ -75,17 +75,6 @@ proof fn parabola_holds(rows: [Row], gap: Int, top: Int, bottom: Int) {
   weigh(weight, 4 * top * bottom * max(distance - gap, 0), square(bottom * distance + shift))
 }
 
-proof fn squares_cover_overtime(rows: [Row]) {
-  require has_weights(rows)
-  claim overtime(rows, 0) <= sum2(rows)
-  decreases rows.size
-
-  if rows.size == 0 { return }
-  squares_cover_overtime(rows[..rows.size - 1])
-  Row { distance, weight } = rows[rows.size - 1]
-  weigh(weight, max(distance, 0), square(distance))
-}
-
 // Any top / bottom that's at least Scarf's bound is a limit.
 pub proof fn scarf_holds(rows: [Row], v: Int, gap: Int, top: Int, bottom: Int) {
   spec root = 2 * top + gap * bottom
@@ -97,13 +86,11 @@ pub proof fn scarf_holds(rows: [Row], v: Int, gap: Int, top: Int, bottom: Int) {
 
   if root == 0 {
     prove v == 0 and gap == 0
-    squares_cover_overtime(rows)
     return
   }
 
   parabola_holds(rows, gap, root, bottom)
   weigh(sum0(rows), square(bottom) * v + square(root - bottom * gap), 4 * root * top)
-  prove 4 * root * (overtime(rows, gap) * bottom) <= 4 * root * (top * sum0(rows))
 }
 
 pub spec fn cube(x: Int) -> Int { x * x * x }
@@ -135,6 +122,7 @@ pub proof fn fourth_power_holds(rows: [Row], f: Int, gap: Int) {
 
   claim overtime(rows, gap) * divisor <= (max(-gap, 0) * divisor + 27 * f) * sum0(rows)
 
+  // Below the mean, the quartic limits the idle time, and the overtime is that minus the gap.
   if gap > 0 {
     quartic_holds(rows, gap)
   } else {

@@ -2,13 +2,6 @@
 
 part of multiples
 
-proof fn product_is_multiple(product: Fraction, step: Fraction, count: Int) {
-  require step.top() > 0, product.is_ratio(count * step.top(), step.bottom())
-  claim is_multiple(product, step)
-
-  prove product.top() * step.bottom() == count * (product.bottom() * step.top())
-}
-
 spec fn count_of(multiple: Fraction, step: Fraction) -> Int {
   require is_multiple(multiple, step)
   claim multiple.is_ratio(result * step.top(), step.bottom())
@@ -19,8 +12,6 @@ spec fn count_of(multiple: Fraction, step: Fraction) -> Int {
 internal proof fn step_is_multiple(step: Fraction) {
   require step.top() > 0
   claim is_multiple(step, step)
-
-  product_is_multiple(step, step, 1)
 }
 
 proof fn sum_is_multiple(sum: Fraction, a: Fraction, b: Fraction, step: Fraction) {
@@ -31,14 +22,11 @@ proof fn sum_is_multiple(sum: Fraction, a: Fraction, b: Fraction, step: Fraction
 
   (of_a, of_b) = (count_of(a, step), count_of(b, step))
   ratio_sum(sum, a, b, of_a * step.top(), of_b * step.top(), step.bottom())
-  product_is_multiple(sum, step, of_a + of_b)
 }
 
 internal proof fn negation_is_multiple(negation: Fraction, a: Fraction, step: Fraction) {
   require negation.top() == -a.top(), negation.bottom() == a.bottom(), is_multiple(a, step)
   claim is_multiple(negation, step)
-
-  product_is_multiple(negation, step, -count_of(a, step))
 }
 
 proof fn rounding_is_upward(

@@ -19,14 +19,6 @@ proof fn limit_covers(table: Table, d: Int, limit: Fraction, top: Int, bottom: I
   require table.scale > 0, is_over(limit, top, bottom * table.scale)
   require excesses.overtime(table.rows, d) * bottom <= top * tables.sum0(table.rows)
   claim overtime_is_within(table, d, limit)
-
-  ratio_covers(
-    limit,
-    top,
-    bottom * table.scale,
-    excesses.overtime(table.rows, d),
-    tables.sum0(table.rows) * table.scale,
-  )
 }
 
 proof fn least_overtime_value(gap: Fraction, d: Int, s: Int) {
@@ -107,12 +99,9 @@ proof fn scarf_is_sound(table: Table, limit: Fraction, variance: Fraction, gap: 
   // The limit is top / bottom of the table's units, and the rest are put over the same bottom.
   (v, top, bottom) = (table.variance, limit.top() * s, limit.bottom())
   unit = bottom * s
-  ratio_sign(gap, d, s)
   ratio_sign(variance, v, s * s)
-  prove is_over(limit, top, unit)
   same_ratio(gap, d, s, d * bottom, unit)
   twice = limit.add(limit)
-  ratio_sum(twice, limit, limit, top, top, unit)
   (root, r) = (twice.add(gap), 2 * top + d * bottom)
   ratio_sum(root, twice, gap, 2 * top, d * bottom, unit)
   ratio_sign(root, r, unit)
@@ -120,10 +109,8 @@ proof fn scarf_is_sound(table: Table, limit: Fraction, variance: Fraction, gap: 
   ratio_product(gap.squared(), gap, d, s, gap, d, s)
   square = variance.add(gap.squared())
   ratio_sum(square, variance, gap.squared(), v, d * d, s * s)
-  same_ratio(square, v + d * d, s * s, (v + d * d) * bottom * bottom, unit * unit)
   ratios.ratio_order(root.squared(), square, r * r, (v + d * d) * bottom * bottom, unit * unit)
   excesses.scarf_holds(table.rows, v, d, top, bottom)
-  limit_covers(table, d, limit, top, bottom)
 }
 
 proof fn fourth_power_is_sound(table: Table, fourth: Fraction, gap: Fraction, d: Int) {
@@ -145,12 +132,10 @@ proof fn fourth_power_is_sound(table: Table, fourth: Fraction, gap: Fraction, d:
   ratio_product(cube.times(256), cube, d * d * size, s * s * s, Fraction(256), 256, 1)
   ratio_product(fourth.times(27), fourth, f, s * s * s * s, Fraction(27), 27, 1)
   extra = fourth.times(27).div(cube.times(256))
-  prove k > 0 and k == d * d * size * 256
   ratio_quotient(extra, fourth.times(27), 27 * f, s * s * s * s, cube.times(256), k, s * s * s)
   same_ratio(extra, 27 * f * s * s * s, s * s * s * s * k, 27 * f, k * s)
   least = least_overtime(gap)
   least_overtime_value(gap, d, s)
-  same_ratio(least, max(-d, 0), s, max(-d, 0) * k, k * s)
   ratio_sum(least.add(extra), least, extra, max(-d, 0) * k, 27 * f, k * s)
   excesses.fourth_power_holds(table.rows, f, d)
   limit_covers(table, d, least.add(extra), max(-d, 0) * k + 27 * f, k)

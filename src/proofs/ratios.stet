@@ -103,9 +103,6 @@ pub proof fn ratio_covers(a: Fraction, top: Int, bottom: Int, part: Int, whole: 
 pub proof fn ratio_order(a: Fraction, b: Fraction, a_top: Int, b_top: Int, bottom: Int) {
   require is_over(a, a_top, bottom), is_over(b, b_top, bottom)
   claim b.is_at_most(a) == (b_top <= a_top)
-
-  prove (b.top() * a.bottom() - a.top() * b.bottom()) * bottom
-    == (b_top - a_top) * a.bottom() * b.bottom()
 }
 
 pub proof fn ratio_is_unique(a: Fraction, top: Int, other_top: Int, bottom: Int) {

@@ -77,7 +77,6 @@ pub proof fn less_than_is_sound(
   require less_than(moments, range, threshold) returns _
   claim table.less_than_is_within(gap, less_than(moments, range, threshold).at_most)
 
-  tables.mirrored_sums(table.rows, gap - 1)
   mirror_fits(table, moments, range)
   more_than_is_sound(table.mirrored(), moments.negated(), range.negated(), threshold.neg(), -gap)
 }
