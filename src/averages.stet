@@ -8,8 +8,8 @@ import ./multiples { is_multiple, round_up }
 import ./problem { Problem }
 import ./proofs/excesses
 import ./proofs/ratios {
-  is_over, larger_covers, ratio_covers, ratio_difference, ratio_product, ratio_quotient, ratio_sign,
-  ratio_sum, same_ratio,
+  is_over, larger_covers, ratio_difference, ratio_product, ratio_quotient, ratio_sign, ratio_sum,
+  same_ratio,
 }
 import ./proofs/tables
 import ./range { Range }
