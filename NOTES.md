@@ -3,14 +3,15 @@
 ## Rules that must always hold
 1. The means and variances of independent quantities add exactly.
 2. The moments of a sum, product, mixture or random sum are just what I'd get by listing every outcome.
-3. Two values that share a source are never combined as if they were independent.
+3. Two values that share a source are never combined as if they were independent, whatever they've been named.
 4. A negative variance is rejected, and no result has one.
 5. The real chance of a tail is never above its guarantee, and the guarantee is the tightest of the package's bounds that applies.
 6. For a quantity that's known to be whole, two thresholds that take in the same whole numbers get the same guarantee.
-7. The contributions add up to the variance, and none is negative.
+7. A breakdown's lines and its joint part add up to the variance, and none is negative.
 8. An approximate percentile is never passed off as a guarantee, and neither its value nor its printed number contradicts one, unless the guarantees leave too little room for any that a float can give, as for a constant third.
 9. The real chance of being above a safe capacity, or below a safe floor, is never more than the risk, and one step tighter isn't guaranteed to meet it.
 10. The real average overtime or idle time is never above its limit.
+11. Naming a quantity changes none of its moments, guarantees, plans or estimates.
 
 ## Other rules
 - "A few" moments, in SPEC.md, are two, three or four.
@@ -23,6 +24,10 @@
 - A factor contributes its variance times the square of the other factor's mean, and the rest of a product's variance is joint. That has a line of its own, and isn't shared out among the inputs.
 - A mixture's choice contributes the variance between its branches' means, and each branch's inputs are weighted by its chance. Inputs of the same name in several branches get one line.
 - In a random sum, the count's inputs are weighted by the square of the term's mean, and the term's by the count's mean.
+- Naming is never refused, and keeps the range. The result has one line, with the newest name and all of the variance, so its joint part is 0. In what's built from it, that name gets its line as any input's does.
+- A named quantity's sources are its name and all that it had before, including earlier names. Those inside it get no lines for their part in it, but still count for rule 3, so a refusal may mention a name that no breakdown shows.
+- An input that's inside a named branch of a mixture, and in plain view in another branch, gets a line for just that other branch.
+- A named constant has its name as a source, so it can't be added to itself as a plain constant can.
 - "At least" and "at most" include the threshold. If no bound gives less, the guarantee is 1. A printed guarantee is rounded up, so it can print as more than a risk that it meets.
 - For a whole quantity, "more than x" gets the guarantee for the least whole number above x, or more. For any other, it's 0, out of range, if x is the top of the range; else 0, by Cantelli's bound, if x is the mean and there's no variance; else the guarantee for x or more. "Less than" is the mirror image.
 - Near the mean, where the four-moment bound doesn't apply, no other bound takes its place, even if four moments could give a tighter limit.
