@@ -85,6 +85,13 @@ pub fn Quantity.poisson(name: Str, mean: Fraction) -> Quantity fails Problem {
   Quantity.from_moments(name, formulas.poisson(mean), Range.count())
 }
 
+// The same quantity as one input, so that a breakdown has one line for all of it. It still depends
+// on the inputs inside it, and isn't independent of anything else that's built from them.
+pub fn Quantity.named(take self, name: Str) -> Quantity {
+  sources = @sources.named(name, @moments.variance)
+  Quantity { moments: @moments, range: @range, sources }
+}
+
 pub fn Quantity.mean(self) -> Fraction { @moments.mean }
 
 pub fn Quantity.variance(self) -> Fraction {
@@ -198,7 +205,7 @@ pub fn Quantity.approximate_percentile(self, chance: Fraction) -> Estimate fails
   percentiles.estimate(@moments, @range, chance)
 }
 
-// Whether the input with this name went into the quantity.
+// Whether the input with this name went into the quantity, even inside a part that was named.
 pub fn Quantity.depends_on(self, name: Str) -> Bool { @sources.has(name) }
 
 // The sum of two independent quantities. Both are taken so that a running total isn't copied.

@@ -2,8 +2,13 @@
 
 import ./fraction { Fraction }
 
-// An input stays here even if its part is 0, since the quantity can still depend on it.
-internal type Sources { internal readonly parts: Map<Text, Fraction> = Map() }
+internal type Sources {
+  // An input stays here even if its part is 0, since the quantity can still depend on it.
+  internal readonly parts: Map<Text, Fraction> = Map(),
+  // The inputs inside a quantity that was named. Their variance is in that name's part, but the
+  // quantity still depends on them. One may have a part too, as from another branch of a mixture.
+  hidden: Set<Text> = Set(),
+}
   claim every _, part in @parts { part.top() >= 0 }
 
 internal fn Sources.empty() -> Sources {
@@ -12,7 +17,10 @@ internal fn Sources.empty() -> Sources {
   Sources {}
 }
 
-internal fn Sources.has(self, name: Str) -> Bool { @parts.has(name) }
+internal fn Sources.has(self, name: Str) -> Bool { @parts.has(name) or @hidden.has(name) }
+
+// How many names it takes to walk the inputs.
+fn Sources.size(self) -> Int { @parts.size + @hidden.size }
 
 // Returns the name of an input that both have.
 internal fn Sources.shared_with(self, other: Sources) -> Text? {
@@ -22,8 +30,12 @@ internal fn Sources.shared_with(self, other: Sources) -> Text? {
   }
 
   // Either may be a running total, so only the smaller is walked.
-  fewer = if @parts.size < other.parts.size { @parts } else { other.parts }
-  for name, _ in fewer {
+  fewer = if @size() < other.size() { self } else { other }
+  for name, _ in fewer.parts {
+    if @has(name) and other.has(name) { return name }
+  }
+
+  for name in fewer.hidden {
     if @has(name) and other.has(name) { return name }
   }
 
@@ -43,6 +55,7 @@ internal fn Sources.add_all(edit self, other: Sources, factor: Fraction) {
   claim every name: Text { @has(name) == ((old self).has(name) or other.has(name)) }
 
   for name, part in other.parts { @add(name, part.mul(factor)) }
+  @hidden.add_all(other.hidden)
 }
 
 // Returns the inputs of both. The smaller goes into the larger, so that a running total is cheap.
@@ -51,7 +64,19 @@ internal fn Sources.merged(take self, take other: Sources) -> Sources {
     result.has(name) == ((old self).has(name) or (old other).has(name))
   }
 
-  if @parts.size < other.parts.size { swap(edit self, edit other) }
+  if @size() < other.size() { swap(edit self, edit other) }
   @add_all(other, Fraction(1))
   self
+}
+
+// Returns the same inputs, hidden behind one that causes all of the variance.
+internal fn Sources.named(take self, name: Str, variance: Fraction) -> Sources {
+  proved require variance.top() >= 0
+
+  var hidden = take @hidden
+  for inner, _ in @parts { hidden.add(inner) }
+
+  var sources = Sources { hidden }
+  sources.add(name, variance)
+  sources
 }
