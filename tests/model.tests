@@ -8,7 +8,7 @@ pub type Count = Int where 0 <= it <= 3
 pub type Rows = List<(Value, Weight)> where 1 <= it.size <= 3
 pub type Counts = List<(Count, Weight)> where 1 <= it.size <= 3
 
-// Each step combines the quantity so far with a new input.
+// Each step combines the quantity so far with a new input, or names it.
 pub type Step =
   | add(Rows)
   | sub(Rows)
@@ -17,6 +17,7 @@ pub type Step =
   | mix_with(Rows, Weight)
   | sometimes_add(Rows, Weight)
   | repeat(Counts)
+  | name
 
 pub type Steps = List<Step> where it.size <= 3
 
@@ -107,6 +108,7 @@ fn after(both: Both, step: Step, name: Str, told: Description?) -> Both {
       rows = counts.map(((count, weight)) => (Value(count), weight))
       repeated(input(name, rows, told.map(as_count)), both)
     }
+    :name => Both { ..both, quantity: both.quantity.named(name) }
   }
 }
 

@@ -1,5 +1,5 @@
 import moments { Branch, Fraction, Moments, Outcome, Quantity }
-import ./model { day }
+import ./model { Counts, Descriptions, Rows, Steps, Value, Weight, build, day }
 
 fn fair(name: Str, a: Fraction, b: Fraction) -> Quantity {
   Quantity.from_outcomes(name, [a, b].map(value => Outcome { value, chance: Fraction(1, 2) }))
@@ -118,4 +118,126 @@ test "an earlier name is still a source" {
 test "an input has a line for just its part outside a name" {
   expect lines(either("site", north(), day())) == "north 4200, jobs 2400, job size 1800, site 0; 0"
   expect lines(either("site", day().named("jobs"), day())) == "jobs 6600, job size 1800, site 0; 0"
+}
+
+test "naming leaves one line, and changes no answer" (
+  start: Rows,
+  steps: Steps,
+  descriptions: Descriptions,
+  name: Text,
+  halves: Value,
+  weight: Weight,
+) {
+  plain = build(start, steps, descriptions[..each(0, 4)]).quantity
+  named = plain.named(name)
+  expect lines(named) == "{name} {plain.variance()}; 0"
+  expect shares(named) == [Fraction(if plain.variance().is_zero() { 0 } else { 1 })]
+  expect named.moments == plain.moments and named.range == plain.range
+
+  (level, chance, step) = (Fraction(halves, 2), Fraction(weight, 21), Fraction(1, 4))
+  expect named.chance_at_least(level) == plain.chance_at_least(level)
+  expect named.chance_at_most(level) == plain.chance_at_most(level)
+  expect named.chance_more_than(level) == plain.chance_more_than(level)
+  expect named.chance_less_than(level) == plain.chance_less_than(level)
+  expect named.safe_capacity(chance, step) == plain.safe_capacity(chance, step)
+  expect named.safe_floor(chance, step) == plain.safe_floor(chance, step)
+  expect named.average_overtime(level, step) == plain.average_overtime(level, step)
+  expect named.average_idle_time(level, step) == plain.average_idle_time(level, step)
+  expect named.approximate_percentile(chance) == plain.approximate_percentile(chance)
+}
+
+// There are few names, so that they often clash. The first four start as inputs.
+type Name = Int where 0 <= it <= 7
+
+// Picks a piece, by counting back from the newest.
+type Pick = Int where 0 <= it <= 5
+
+// Each move makes a new piece from earlier ones, unless it's refused.
+type Move =
+  | name(Pick, Name)
+  | add(Pick, Pick)
+  | mul(Pick, Pick)
+  | repeat(Pick, Pick)
+  | mix(Pick, Pick, Name)
+
+type Moves = List<Move> where it.size <= 20
+
+data Piece {
+  quantity: Quantity,
+  // The same, built with a plain input in place of each part that was named.
+  stand_in: Quantity,
+  // Every name that went into it.
+  names: Set<Text>,
+}
+
+fn picked(pieces: [Piece], pick: Pick) -> Piece { pieces[pieces.size - 1 - pick % pieces.size] }
+
+fn joined(
+  a: Piece,
+  b: Piece,
+  is_refused: Bool,
+  join: fn(Quantity, Quantity) -> Quantity fails moments.Problem,
+) -> Piece? {
+  if is_refused {
+    expect join(a.quantity, b.quantity) fails :shared_source(_)
+    return none
+  }
+
+  Piece {
+    quantity: join(a.quantity, b.quantity),
+    stand_in: join(a.stand_in, b.stand_in),
+    names: a.names.union(b.names),
+  }
+}
+
+fn after(pieces: [Piece], move: Move) -> Piece? {
+  match move {
+    :name(pick, number) => {
+      (piece, name) = (picked(pieces, pick), "{number}")
+      Piece {
+        quantity: piece.quantity.named(name),
+        stand_in: Quantity.from_moments(name, piece.stand_in.moments, piece.stand_in.range),
+        names: piece.names.union(Set.of([name])),
+      }
+    }
+    :add(first, second) | :mul(first, second) | :repeat(first, second) => {
+      (a, b) = (picked(pieces, first), picked(pieces, second))
+      joined(a, b, a.names.has_any(b.names), (x, y) => match move {
+        :add(_, _) => x.add(y)
+        :mul(_, _) => x.mul(y)
+        else => Quantity.random_sum(x, y)
+      })
+    }
+    :mix(first, second, number) => {
+      (a, b, name) = (picked(pieces, first), picked(pieces, second), "{number}")
+      is_refused = a.names.has(name) or b.names.has(name)
+      piece = try joined(a, b, is_refused, (x, y) => either(name, x, y, Fraction(1, 3)))
+      Piece { ..piece, names: piece.names.union(Set.of([name])) }
+    }
+  }
+}
+
+test "a named part has the lines of a plain input, and the sources of all that's in it" (
+  tables: [Counts; 4],
+  moves: Moves,
+) {
+  var pieces = List<Piece>()
+  for number, counts in tables {
+    rows = counts.map(((count, weight)) => (Value(count), weight))
+    table = build(rows, []).quantity
+    input = Quantity.from_moments("{number}", table.moments, table.range)
+    pieces.push(Piece { quantity: input, stand_in: input, names: Set.of(["{number}"]) })
+  }
+
+  for move in moves {
+    piece = after(pieces, move) else continue
+    expect piece.quantity.breakdown() == piece.stand_in.breakdown()
+    expect piece.quantity.moments == piece.stand_in.moments
+    expect piece.quantity.range == piece.stand_in.range
+    for number in 0..=7 {
+      expect piece.quantity.depends_on("{number}") == piece.names.has("{number}")
+    }
+
+    pieces.push(piece)
+  }
 }
