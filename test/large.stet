@@ -51,6 +51,21 @@ fn joined_by(joins: [Join], limit: Duration) -> Bool {
   total.variance() == Fraction(size, 4) and total.breakdown().inputs.size == size
 }
 
+// Names each term and each subtotal, so the total has one line and ever more sources behind it.
+fn named_subtotals(limit: Duration) -> Bool {
+  start = Clock.monotonic()
+  var total = Quantity.constant(Fraction(0))
+  for i in 0..size {
+    if Clock.monotonic() - start > limit { fail TooSlow { model: "subtotals", terms: i, limit } }
+    term = coin("coin {i}", Fraction(0), Fraction(1)).named("team {i}")
+    sum = if i % 2 == 0 { total.add(term) } else { term.add(total) }
+    total = sum.named("subtotal {i}")
+  }
+
+  [line] = total.breakdown().inputs else return false
+  line.variance == Fraction(size, 4) and total.depends_on("coin 0")
+}
+
 fn long_table() -> Bool {
   rows = List.filled_by(size, i => Outcome { value: Fraction(i), chance: Fraction(1, size) })
   Quantity.from_outcomes("die", rows).variance() == Fraction(size * size - 1, 12)
@@ -108,6 +123,7 @@ fn main() {
   limit = (Clock.monotonic() - start) * 20
   for join in Join.all { check("a sum by {join}", () => joined_by([join], limit)) }
   check("a sum by every join", () => joined_by(Join.all, limit))
+  check("named subtotals", () => named_subtotals(limit))
 
   check("a long table", long_table)
   check("a long product", long_product)
