@@ -19,9 +19,21 @@ pub data Breakdown {
 internal fn break_down(variance: Fraction, sources: Sources) -> Breakdown {
   proved require variance.top() >= 0
   claim every input in result.inputs { input.variance.top() >= 0 and input.share.top() >= 0 }
+  claim every name: Text {
+    if sources.has_one_part(name, variance) { result.is_one_line(name, variance) }
+  }
 
   var inputs = List<Contribution>(), joint = variance
   for source, part in sources.parts {
+    invariant inputs.size + _rest.size() == sources.parts.size
+    invariant if inputs.size == 0 { joint == variance }
+    invariant if inputs.size == 1 and inputs[0].variance == variance { joint.top() == 0 }
+    invariant every input in inputs { input.variance.top() >= 0 and input.share.top() >= 0 }
+    invariant every input in inputs { sources.parts.get(input.source) == input.variance }
+    invariant every input in inputs {
+      if input.variance == variance { is_all_of(input.share, variance) }
+    }
+
     inputs.push(Contribution { source, variance: part, share: share_of(part, variance) })
     joint = joint.sub(part)
   }
@@ -31,9 +43,28 @@ internal fn break_down(variance: Fraction, sources: Sources) -> Breakdown {
 }
 
 fn share_of(part: Fraction, whole: Fraction) -> Fraction {
+  claim if part.top() >= 0 and whole.top() >= 0 { result.top() >= 0 }
+  claim if part.top() == 0 { result.top() == 0 }
+  claim if part == whole { is_all_of(result, whole) }
+
   if whole.is_zero() { Fraction(0) } else { part.div(whole) }
 }
 
 fn comes_before(a: Contribution, b: Contribution) -> Bool {
   if a.variance == b.variance { a.source < b.source } else { b.variance.is_below(a.variance) }
+}
+
+// Whether one line, with this name, has all of the variance.
+pub spec fn Breakdown.is_one_line(self, name: Text, variance: Fraction) -> Bool {
+  @inputs.size == 1
+    and @inputs[0].source == name
+    and @inputs[0].variance == variance
+    and is_all_of(@inputs[0].share, variance)
+    and @joint_variance.top() == 0
+    and @joint_share.top() == 0
+}
+
+// Whether the share is 1, or 0 if there's no variance.
+spec fn is_all_of(share: Fraction, variance: Fraction) -> Bool {
+  share.top() == if variance.top() == 0 { 0 } else { share.bottom() }
 }

@@ -1,6 +1,6 @@
 // Random quantities, and the ways to combine them.
 
-part proofs/outcomes, proofs/thresholds
+part proofs/names, proofs/outcomes, proofs/thresholds
 
 import ./averages { AverageLimit }
 import ./breakdown { Breakdown, break_down }
@@ -88,6 +88,11 @@ pub fn Quantity.poisson(name: Str, mean: Fraction) -> Quantity fails Problem {
 // The same quantity as one input, so that a breakdown has one line for all of it. It still depends
 // on the inputs inside it, and isn't independent of anything else that's built from them.
 pub fn Quantity.named(take self, name: Str) -> Quantity {
+  claim result.moments == @moments and result.range == @range
+  claim every each: Text {
+    result.depends_on(each) == (@depends_on(each) or each == name)
+  }
+
   sources = @sources.named(name, @moments.variance)
   Quantity { moments: @moments, range: @range, sources }
 }

@@ -72,6 +72,8 @@ internal fn Sources.merged(take self, take other: Sources) -> Sources {
 // Returns the same inputs, hidden behind one that causes all of the variance.
 internal fn Sources.named(take self, name: Str, variance: Fraction) -> Sources {
   proved require variance.top() >= 0
+  claim every each: Text { result.has(each) == ((old self).has(each) or each == name) }
+  claim result.has_one_part(name, variance)
 
   var hidden = take @hidden
   for inner, _ in @parts { hidden.add(inner) }
@@ -79,4 +81,8 @@ internal fn Sources.named(take self, name: Str, variance: Fraction) -> Sources {
   var sources = Sources { hidden }
   sources.add(name, variance)
   sources
+}
+
+internal spec fn Sources.has_one_part(self, name: Text, part: Fraction) -> Bool {
+  @parts.size == 1 and @parts.get(name) == part
 }
