@@ -184,7 +184,7 @@ fn higher(a: Fraction?, b: Fraction?) -> Fraction? {
 
   // Whatever is under either of them is under the higher one.
   proof highest_rises(first, highest)
-  proof highest_rises(second, highest)
+  proof highest_rises(second, highest)  // The same goes for the other limit.
   highest
 }
 
