@@ -1,5 +1,5 @@
 import moments { Estimate, Fraction, Moments, Outcome, Quantity, Range }
-import ./model { Descriptions, Rows, Steps, Value, Weight, build, coin }
+import ./model { Descriptions, Rows, Steps, Value, Weight, build, coin, day }
 
 fn shaped(skewness: Fraction?, kurtosis: Fraction?, range: Range = Range {}) -> Quantity {
   Quantity.from_moments(
@@ -303,4 +303,70 @@ test "a count's estimate is found even if its mean is a whole number as a float"
 test "a count that no float can hold has the float nearest to its mean" {
   odd = Quantity.poisson("rare", Fraction(1, 10)).add(Quantity.constant(Fraction((1 << 53) + 1)))
   expect percentile(odd, 80).value == 2.0.powi(53) + 2.0
+}
+
+// The product of fair tables that each grow to `low` or `high` percent. Its moments are worked out
+// directly, since multiplying hundreds of tables is too slow for a test that isn't optimized.
+fn growth(periods: Size, low: Int, high: Int) -> Quantity {
+  averages =
+    [1, 2, 3, 4].map(k => power(Fraction(low.pow(k) + high.pow(k), 2 * 100.pow(k)), periods))
+  Quantity.from_moments("growth", Moments.from_powers(averages), Range {
+    low: power(Fraction(low, 100), periods),
+    high: power(Fraction(high, 100), periods),
+  })
+}
+
+fn power(base: Fraction, exponent: Size) -> Fraction {
+  Fraction.of_integers(base.numerator.pow(exponent), base.denominator.pow(exponent))
+}
+
+test "thirty years of growth are read from a shifted lognormal" {
+  total = growth(360, 96, 105)
+  for (per_mille, number) in [
+    (1, "0.2772"),
+    (10, "0.5588"),
+    (50, "1.02"),
+    (500, "4.201"),
+    (950, "16.99"),
+  ] {
+    expect "{total.approximate_percentile(Fraction(per_mille, 1000))}"
+      == "about {number} (shifted lognormal approximation)"
+  }
+}
+
+test "a shifted lognormal's estimate is adjusted if it's below the least value" {
+  total = growth(30, 90, 125)
+  expect "{percentile(total, 50)}" == "about 5.945 (shifted lognormal approximation)"
+  expect "{total.approximate_percentile(Fraction(1, 1000))}"
+    == "about 0.0424 (shifted lognormal approximation, adjusted to the guarantees)"
+}
+
+fn around_100(skewness: Int, kurtosis: Fraction?) -> Quantity {
+  shape = Moments.from_shape(Fraction(100), Fraction(10), Fraction(skewness), kurtosis)
+  Quantity.from_moments("x", shape)
+}
+
+test "a shifted lognormal is mirrored if the skewness is negative" {
+  (skewness, percent, number) = each(
+    (3, 1, "89.56"),
+    (3, 50, "97.24"),
+    (3, 99, "137.8"),
+    (-3, 1, "62.21"),
+    (-3, 50, "102.8"),
+    (-3, 99, "110.4"),
+  )
+  expect "{percentile(around_100(skewness, Fraction(19)), percent)}"
+    == "about {number} (shifted lognormal approximation)"
+}
+
+test "a kurtosis that's unknown, or just at the limit, keeps the shifted gamma" {
+  quantity = around_100(3, if each(true, false) { Fraction(18) } else { none })
+  (percent, number) = each((1, "93.33"), (50, "96.04"), (99, "140.5"))
+  expect "{percentile(quantity, percent)}" == "about {number} (shifted gamma approximation)"
+}
+
+test "a shifted lognormal takes the place of no other curve" {
+  expect "{percentile(around_100(0, Fraction(19)), 99)}" == "about 123.3 (normal approximation)"
+  expect "{percentile(growth(60, 96, 105), 5)}" == "about 0.7377 (Cornish-Fisher approximation)"
+  expect "{percentile(day(), 95)}" == "about 402.6 (shifted gamma approximation)"
 }
