@@ -370,3 +370,31 @@ test "a shifted lognormal takes the place of no other curve" {
   expect "{percentile(growth(60, 96, 105), 5)}" == "about 0.7377 (Cornish-Fisher approximation)"
   expect "{percentile(day(), 95)}" == "about 402.6 (shifted gamma approximation)"
 }
+
+// Finds the real percentile of `growth`, by adding up its outcomes' chances from the least.
+fn real_growth(periods: Size, low: Int, high: Int, chance: F64) -> F64 {
+  var rises = 0, of_outcome = 0.5.powi(periods), so_far = of_outcome
+  while so_far < chance {
+    of_outcome *= F64(periods - rises) / F64(rises + 1)
+    so_far += of_outcome
+    rises += 1
+  }
+
+  (F64(low) / 100.0).powi(periods - rises) * (F64(high) / 100.0).powi(rises)
+}
+
+type Years = Int where 5 <= it <= 30
+type Swing = Int where 1 <= it <= 5
+
+test "an estimate of long-run growth is within a fifth of the real percentile" (
+  years: Years,
+  fall: Swing,
+  rise: Swing,
+) {
+  (months, low, high) = (12 * years, 100 - fall, 100 + rise)
+  total = growth(months, low, high)
+  for per_mille in [1, 50, 500, 999] {
+    real = real_growth(months, low, high, F64(per_mille) / 1000.0)
+    expect total.approximate_percentile(Fraction(per_mille, 1000)).value.is_near(real, real / 5.0)
+  }
+}
