@@ -32,6 +32,7 @@
 - For a whole quantity, "more than x" gets the guarantee for the least whole number above x, or more. For any other, it's 0, out of range, if x is the top of the range; else 0, by Cantelli's bound, if x is the mean and there's no variance; else the guarantee for x or more. "Less than" is the mirror image.
 - Near the mean, where the four-moment bound doesn't apply, no other bound takes its place, even if four moments could give a tighter limit.
 - An estimate uses Cornish-Fisher if the kurtosis is at most 6 and that curve always rises, or else a shifted gamma if there's any skew, or else a normal curve.
+- A shifted lognormal takes the gamma's place if the kurtosis is known and is strictly above 3 + 5/3 × skewness², compared exactly. Both have the quantity's mean, variance and skewness, and are mirrored if that's negative.
 - An estimate that the guarantees rule out is moved to the nearest float that they allow, and says so. If they allow no float, as for a constant third, it's the float nearest to the mean.
 - For a whole quantity, the guarantees can rule out the mean itself. An estimate that they allow keeps its value, even if that isn't whole.
 - A printed estimate keeps its whole part, and drops the decimals after four significant digits. If the guarantees rule out that number, it's rounded the other way, or else keeps as many more digits as they need. If they rule out all of those, as for a constant third, it's rounded as usual.

@@ -12,6 +12,9 @@ const gamma_terms = 400
 // this shape's, since taking the lower tail from 1 would leave too few digits.
 const tiny_shape = 1e-8
 
+// Below this skewness, no float can tell a lognormal curve's score from a gamma curve's.
+const faint_skewness = 1e-20
+
 // No tail that a float can hold has a normal score outside this.
 const normal_reach = 40.0
 
@@ -59,6 +62,18 @@ fn gamma_tails(shape: F64, x: F64) -> (F64, F64) {
 
   above = scale * shape / (x - shape + 1.0 + rest)
   (1.0 - above, above)
+}
+
+// A lognormal curve, shifted and scaled, and mirrored if the skewness is negative.
+internal fn lognormal_score(tail: F64, skewness: F64) -> F64 {
+  // The square of a faint skewness could round to 0.
+  if skewness.abs() < faint_skewness { return gamma_score(tail, skewness) }
+
+  // Before the shift, the curve's deviation is `ratio` times its mean, and its skewness is ratio³ +
+  // 3 ratio. `spread` is the deviation of its logarithm. Negating both mirrors the curve.
+  ratio = 2.0 * ((skewness / 2.0).asinh() / 3.0).sinh()
+  spread = (ratio * ratio).log1p().sqrt().copysign(ratio)
+  (spread * (normal_score(tail) - spread / 2.0)).expm1() / ratio
 }
 
 // Cornish and Fisher's correction to a normal score, which is a cubic with these coefficients.

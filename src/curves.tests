@@ -1,3 +1,5 @@
+import math { tau }
+
 test "normal scores match the published ones" {
   expect normal_score(0.5).is_near(0.0, 1e-12)
   expect normal_score(0.025).is_near(1.959963984540054, 1e-12)
@@ -92,4 +94,40 @@ test "a gamma score has its tail above it, whatever the skewness" (
   score = distance / shape.sqrt()
   expect gamma_score(integrated_tail(shape, shape + distance), skewness)
     .is_near(score, score * 1e-5)
+}
+
+test "a lognormal curve has the mean, the variance and the skewness that it's fitted to" {
+  skewness = each(0.01, 0.5, 3.0, 40.0) * each(1.0, -1.0)
+
+  // This is the trapezoid rule, over the normal curve that the scores are made from.
+  var averages = [0.0; 4]
+  for step in -80..=80 {
+    z = F64(step) / 4.0
+    side = 1.0.copysign(z)
+    score = side * lognormal_score((z.abs() / 2.0.sqrt()).erfc() / 2.0, side * skewness)
+    weight = (-z * z / 2.0).exp() / tau.sqrt() / 4.0
+    for k in 0..4 { averages[k] += weight * score.powi(k) }
+  }
+
+  for k, expected in [1.0, 0.0, 1.0, skewness] { expect averages[k].is_near(expected, 1e-9) }
+}
+
+test "a slight skew moves a lognormal score by its first correction" {
+  skewness = each(1e-4, 1e-12, faint_skewness, 1e-160, 1e-300, 0.0) * each(1.0, -1.0)
+  z = normal_score(0.01)
+  expect lognormal_score(0.01, skewness).is_near(z + skewness * (z * z - 1.0) / 6.0, 1e-8)
+  expect lognormal_score(0.5, skewness).is_near(-skewness / 6.0, skewness.abs() * 1e-8)
+}
+
+// This takes the skewness up to 1.5e308, which is nearly the largest float.
+type Hundredths = Int where 1 <= it <= 2175
+
+test "a lognormal score matches its usual form, whatever the skewness" (hundredths: Hundredths) {
+  (spread, tail) = (F64(hundredths) / 100.0, each(0.5, 0.01, 1e-300))
+  mean = (spread * spread / 2.0).exp()
+  ratio = (mean * mean - 1.0).sqrt()
+  side = each(1.0, -1.0)
+  usual = side * ((side * spread * normal_score(tail) - mean.ln()).exp() - 1.0) / ratio
+  expect lognormal_score(tail, side * (mean * mean + 2.0) * ratio)
+    .is_near(usual, usual.abs() * 1e-8)
 }

@@ -8,11 +8,12 @@ import ./range { Range }
 import ./summary { Moments }
 import ./tails
 
-// These use two, three and four moments.
-pub table Method | title: Str {
-  normal         | "normal"
-  shifted_gamma  | "shifted gamma"
-  cornish_fisher | "Cornish-Fisher"
+// A normal curve fits two moments, a shifted one fits three, and Cornish-Fisher uses four.
+pub table Method    | title: Str {
+  normal            | "normal"
+  shifted_gamma     | "shifted gamma"
+  cornish_fisher    | "Cornish-Fisher"
+  shifted_lognormal | "shifted lognormal"
 }
 
 // `is_adjusted` says that the guarantees ruled out the curve's own answer, so `value` is the
@@ -102,11 +103,21 @@ fn fitted_score(moments: Moments, chance: Fraction) -> (Method, F64) fails Probl
   if tail == 0.0 { fail Problem.chance_out_of_range }
   if excess is some(known) and curves.suits_cornish_fisher(skewness, known) {
     (:cornish_fisher, side * curves.cornish_fisher_score(tail, side * skewness, known))
+  } else if is_skewed and is_too_heavy_for_gamma(moments) {
+    (:shifted_lognormal, side * curves.lognormal_score(tail, side * skewness))
   } else if is_skewed {
     (:shifted_gamma, side * curves.gamma_score(tail, side * skewness))
   } else {
     (:normal, side * curves.normal_score(tail))
   }
+}
+
+// Whether the kurtosis is known to be above 3 + 5/3 skewness². A gamma curve's is 3 + 3/2
+// skewness², and a lognormal's is above 3 + 16/9 skewness².
+fn is_too_heavy_for_gamma(moments: Moments) -> Bool {
+  (some(third), some(kurtosis)) = (moments.third, moments.kurtosis()) else return false
+  skewness_squared = third.div(moments.variance).squared().div(moments.variance)
+  Fraction(3).add(Fraction(5, 3).mul(skewness_squared)).is_below(kurtosis)
 }
 
 // A real percentile has at least `chance` at or below it, and at least the rest at or above it.

@@ -205,7 +205,7 @@ pub fn Quantity.average_idle_time(self, capacity: Fraction, step: Fraction) -> A
 }
 
 // Estimates the value that the quantity stays at or below with this chance, such as 95/100. It's no
-// guarantee, and can be far off for a quantity with few outcomes or several peaks.
+// guarantee, and can be far off for a quantity with few outcomes, several peaks or a strong skew.
 pub fn Quantity.approximate_percentile(self, chance: Fraction) -> Estimate fails Problem {
   percentiles.estimate(@moments, @range, chance)
 }

@@ -51,7 +51,7 @@ test "an estimate says which curve it came from" {
 
 test "Cornish-Fisher is used up to a kurtosis of 6" {
   expect percentile(shaped(Fraction(1), Fraction(6)), 99).method == :cornish_fisher
-  expect percentile(shaped(Fraction(1), Fraction(601, 100)), 99).method == :shifted_gamma
+  expect percentile(shaped(Fraction(1), Fraction(601, 100)), 99).method == :shifted_lognormal
   expect percentile(shaped(Fraction(0), Fraction(601, 100)), 99).method == :normal
 }
 
@@ -363,6 +363,22 @@ test "a kurtosis that's unknown, or just at the limit, keeps the shifted gamma" 
   quantity = around_100(3, if each(true, false) { Fraction(18) } else { none })
   (percent, number) = each((1, "93.33"), (50, "96.04"), (99, "140.5"))
   expect "{percentile(quantity, percent)}" == "about {number} (shifted gamma approximation)"
+}
+
+type Sevenths = Int where 10 <= it <= 1000
+
+test "the kurtosis is compared with its limit exactly" (sevenths: Sevenths) {
+  skewness = Fraction(each(sevenths, -sevenths), 7)
+  limit = Fraction(3).add(Fraction(5 * sevenths * sevenths, 3 * 49))
+  expect percentile(shaped(skewness, limit), 50).method == :shifted_gamma
+  expect percentile(shaped(skewness, limit.add(exact(1e-40))), 50).method == :shifted_lognormal
+}
+
+test "a kurtosis may be too large for a float, and a skewness too small" {
+  (huge, tiny) = (exact(1e200).squared(), exact(1e-200).squared())
+  expect "{percentile(around_100(3, huge), 99)}" == "about 137.8 (shifted lognormal approximation)"
+  expect "{percentile(shaped(tiny, huge), 95)}" == "about 26.45 (shifted lognormal approximation)"
+  expect percentile(shaped(huge, huge.squared().times(2)), 99) fails :too_large_for_float
 }
 
 test "a shifted lognormal takes the place of no other curve" {
