@@ -45,7 +45,8 @@ pub fn Moments.from_powers(averages: [Fraction]) -> Moments fails Problem {
   Moments(averages[0], central[2], central.get(3), central.get(4))
 }
 
-// Takes the standard deviation, the skewness and the kurtosis. A normal curve's kurtosis is 3.
+// Takes the standard deviation, the skewness and the kurtosis. A normal curve's kurtosis is 3. An
+// excess kurtosis, such as a spreadsheet's, needs 3 added, or else guarantees may be false.
 pub fn Moments.from_shape(
   mean: Fraction,
   deviation: Fraction,
