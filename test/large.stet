@@ -84,6 +84,57 @@ fn long_product() -> Bool {
     and 0.95 < total.approximate_percentile(Fraction(1, 2)).value < 1.0
 }
 
+fn power(base: Fraction, exponent: Size) -> Fraction {
+  Fraction.of_integers(base.numerator.pow(exponent), base.denominator.pow(exponent))
+}
+
+// Returns ratio + ratio² and so on, for this many terms.
+fn series(ratio: Fraction, terms: Size) -> Fraction {
+  power(ratio, terms + 1).sub(ratio).div(ratio.sub(Fraction(1)))
+}
+
+// Two years of daily takings that earn interest, so every day's line changes every day.
+fn daily_takings(limit: Duration) -> Bool {
+  (days, rate) = (730, Fraction(10_001, 10_000))
+  start = Clock.monotonic()
+  var total = Quantity.constant(Fraction(0))
+  for i in 0..days {
+    if Clock.monotonic() - start > limit { fail TooSlow { model: "takings", terms: i, limit } }
+    total = total.add(coin("day {i}", Fraction(100), Fraction(200))).scaled(rate)
+  }
+
+  split = total.breakdown()
+  total.mean() == series(rate, days).times(150)
+    and total.variance() == series(rate.squared(), days).times(2500)
+    and split.inputs[0].variance == power(rate.squared(), days).times(2500)
+    and split.inputs[days - 1].variance.to_fixed(4) == "2500.5000"
+    and split.joint_variance.is_zero()
+}
+
+// This is 0 once in 100,000 times, and otherwise 1.
+fn works(name: Str) -> Quantity {
+  Quantity.from_outcomes(name, [
+    Outcome { value: Fraction(0), chance: Fraction(1, 100_000) },
+    Outcome { value: Fraction(1), chance: Fraction(99_999, 100_000) },
+  ])
+}
+
+fn all_parts_work(limit: Duration) -> Bool {
+  parts = 500
+  start = Clock.monotonic()
+  var total = Quantity.constant(Fraction(1))
+  for i in 0..parts {
+    if Clock.monotonic() - start > limit { fail TooSlow { model: "parts", terms: i, limit } }
+    total = total.mul(works("part {i}"))
+  }
+
+  (mean, lines) = (power(Fraction(99_999, 100_000), parts), total.breakdown().inputs)
+  total.mean() == mean
+    and total.variance() == mean.sub(mean.squared())
+    and lines.size == parts
+    and lines.all(line => line.variance.times(99_999) == mean.squared())
+}
+
 // Each term has a new denominator, so the sum's keeps growing.
 fn unlike_fractions() -> Bool {
   var total = Quantity.constant(Fraction(0))
@@ -118,12 +169,17 @@ fn tiny_risk() -> Bool {
 fn main() {
   start = Clock.monotonic()
   check("a long sum", long_sum)
+  sum_time = Clock.monotonic() - start
 
   // Time that grew with the square of the size would be hundreds of times that sum's.
-  limit = (Clock.monotonic() - start) * 20
+  limit = sum_time * 20
   for join in Join.all { check("a sum by {join}", () => joined_by([join], limit)) }
   check("a sum by every join", () => joined_by(Join.all, limit))
   check("named subtotals", () => named_subtotals(limit))
+
+  // These have fractions with thousands of digits, and take up to three times as long as that sum.
+  check("daily takings", () => daily_takings(sum_time * 8))
+  check("parts that all work", () => all_parts_work(sum_time * 8))
 
   check("a long table", long_table)
   check("a long product", long_product)
