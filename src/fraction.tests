@@ -21,6 +21,28 @@ test "nothing overflows" {
   expect huge.add(Fraction(1, 7)).sub(huge) == Fraction(1, 7)
 }
 
+type Power = Int where 0 <= it <= 40
+
+// These have few primes, so that they often share long divisors.
+fn product_of(powers: [Power; 3]) -> Integer {
+  var product = Integer.from_int(1)
+  for at, prime in [2, 3, 10_007] {
+    product = product.mul(Integer.from_int(prime).pow(powers[at]))
+  }
+
+  product
+}
+
+test "long fractions get the school answers, in their lowest terms" (powers: [[Power; 3]; 4]) {
+  (a, b) = (product_of(powers[0]).mul_int(each(-1, 0, 5)), product_of(powers[1]))
+  (c, d) = (product_of(powers[2]).mul_int(each(-7, 0, 1)), product_of(powers[3]))
+  (x, y) = (Fraction.of_integers(a, b), Fraction.of_integers(c, d))
+  expect x.add(y) == Fraction.of_integers(a.mul(d).add(c.mul(b)), b.mul(d))
+  expect x.add(y).sub(y) == x
+  expect x.mul(y) == Fraction.of_integers(a.mul(c), b.mul(d))
+  expect y.is_zero() or x.div(y) == Fraction.of_integers(a.mul(d), b.mul(c))
+}
+
 test "floor and ceil round down and up" (top: i16, bottom: Divisor) {
   fraction = Fraction(top, bottom)
   expect fraction.floor() == Fraction(Int(top).floor_div(bottom))

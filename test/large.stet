@@ -1,6 +1,6 @@
 // Runs large models through the package, and checks their exact answers.
 
-import moments { Fraction, Moments, Outcome, Quantity }
+import moments { Branch, Fraction, Moments, Outcome, Quantity }
 
 const size = 100_000
 
@@ -135,6 +135,35 @@ fn all_parts_work(limit: Duration) -> Bool {
     and lines.all(line => line.variance.times(99_999) == mean.squared())
 }
 
+// The ways to shrink a running total, each of which changes all of its lines.
+type Shrink = scaled | total_times | times_total | thinned | repeated | mixed
+
+// Adds a coin and then shrinks the total by one part in 100,000 on average, over and over.
+fn shrunk_by(shrink: Shrink, limit: Duration) -> Bool {
+  (steps, kept) = (400, Fraction(99_999, 100_000))
+  start = Clock.monotonic()
+  var total = Quantity.constant(Fraction(0))
+  for i in 0..steps {
+    if Clock.monotonic() - start > limit { fail TooSlow { model: "{shrink}", terms: i, limit } }
+    sum = total.add(coin("coin {i}", Fraction(0), Fraction(2)))
+    total = match shrink {
+      :scaled => sum.scaled(kept)
+      :total_times => sum.mul(works("step {i}"))
+      :times_total => works("step {i}").mul(sum)
+      :thinned => Quantity.random_sum(sum, works("step {i}"))
+      :repeated => Quantity.random_sum(works("step {i}"), sum)
+      :mixed => Quantity.mixture("step {i}", [
+        Branch { quantity: sum, chance: kept },
+        Branch { quantity: Quantity.constant(Fraction(0)), chance: Fraction(1).sub(kept) },
+      ])
+    }
+  }
+
+  lines = total.breakdown().inputs
+  total.mean() == series(kept, steps)
+    and lines.count(line => line.source.starts_with("coin")) == steps
+}
+
 // Each term has a new denominator, so the sum's keeps growing.
 fn unlike_fractions() -> Bool {
   var total = Quantity.constant(Fraction(0))
@@ -178,6 +207,10 @@ fn main() {
   check("named subtotals", () => named_subtotals(limit))
 
   // These have fractions with thousands of digits, and take up to three times as long as that sum.
+  for shrink in Shrink.all {
+    check("a total that's {shrink}", () => shrunk_by(shrink, sum_time * 8))
+  }
+
   check("daily takings", () => daily_takings(sum_time * 8))
   check("parts that all work", () => all_parts_work(sum_time * 8))
 
