@@ -39,19 +39,42 @@ pub fn Fraction.of_integers(numerator: Integer, denominator: Integer) -> Fractio
 fn divide_exactly(number: Integer, divisor: Integer) -> Integer {
   claim result.value() * divisor.value() == number.value()
 
+  if divisor.to_int() == 1 { return number }
   division = number.div_rem_floor(divisor) else panic("a denominator's divisor isn't 0")
   if not division.remainder.is_zero() { panic("a common divisor leaves no remainder") }
   division.quotient
+}
+
+// Reducing a result takes time in the square of its length, so `add` and `mul` cancel before they
+// multiply (Knuth, "Seminumerical Algorithms", 4.5.1). For short fractions, that's the slower way.
+fn are_short(a: Fraction, b: Fraction) -> Bool {
+  a.denominator.to_int() is not none and b.denominator.to_int() is not none
 }
 
 pub fn Fraction.add(self, other: Fraction) -> Fraction {
   claim result.is_sum(self, other)
   claim if @top() >= 0 and other.top() >= 0 { result.top() >= 0 }
 
-  Fraction.of_integers(
-    @numerator.mul(other.denominator).add(other.numerator.mul(@denominator)),
-    @denominator.mul(other.denominator),
-  )
+  if are_short(self, other) {
+    return Fraction.of_integers(
+      cross_sum(self, other, @denominator, other.denominator),
+      @denominator.mul(other.denominator),
+    )
+  }
+
+  // Only what divides both denominators can cancel.
+  common = @denominator.magnitude.gcd(other.denominator.magnitude).to_integer()
+  own_rest = divide_exactly(@denominator, common)
+  other_rest = divide_exactly(other.denominator, common)
+  sum = Fraction.of_integers(cross_sum(self, other, own_rest, other_rest), common)
+  Fraction { numerator: sum.numerator, denominator: sum.denominator.mul(own_rest.mul(other_rest)) }
+}
+
+// Adds the numerators, after multiplying each by a factor of the other's denominator.
+fn cross_sum(a: Fraction, b: Fraction, of_a: Integer, of_b: Integer) -> Integer {
+  claim result.value() == a.top() * of_b.value() + b.top() * of_a.value()
+
+  a.numerator.mul(of_b).add(b.numerator.mul(of_a))
 }
 
 pub fn Fraction.neg(self) -> Fraction {
@@ -70,14 +93,33 @@ pub fn Fraction.mul(self, other: Fraction) -> Fraction {
   claim result.is_product(self, other)
   claim if @top() >= 0 and other.top() >= 0 { result.top() >= 0 }
 
-  Fraction.of_integers(@numerator.mul(other.numerator), @denominator.mul(other.denominator))
+  if are_short(self, other) {
+    return Fraction.of_integers(
+      @numerator.mul(other.numerator),
+      @denominator.mul(other.denominator),
+    )
+  }
+
+  // A numerator can only cancel with the other fraction's denominator.
+  a = Fraction.of_integers(@numerator, other.denominator)
+  b = Fraction.of_integers(other.numerator, @denominator)
+  Fraction {
+    numerator: a.numerator.mul(b.numerator),
+    denominator: a.denominator.mul(b.denominator),
+  }
 }
 
 pub fn Fraction.div(self, divisor: Fraction) -> Fraction {
   require not divisor.is_zero()
   claim result.is_quotient(self, divisor)
+  claim if self == divisor { result.top() == result.bottom() } by {
+    own_quotient_is_one(result, self)
+  }
 
-  Fraction.of_integers(@numerator.mul(divisor.denominator), @denominator.mul(divisor.numerator))
+  @mul(Fraction {
+    numerator: divisor.denominator.mul_int(divisor.numerator.sign()),
+    denominator: divisor.numerator.abs(),
+  })
 }
 
 pub fn Fraction.times(self, factor: Int) -> Fraction { @mul(Fraction(factor)) }

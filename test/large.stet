@@ -153,7 +153,7 @@ fn shrunk_by(shrink: Shrink, limit: Duration) -> Bool {
       :thinned => Quantity.random_sum(sum, works("step {i}"))
       :repeated => Quantity.random_sum(works("step {i}"), sum)
       :mixed => Quantity.mixture("step {i}", [
-        Branch { quantity: sum, chance: kept },
+        Branch { quantity: sum, chance: copy kept },
         Branch { quantity: Quantity.constant(Fraction(0)), chance: Fraction(1).sub(kept) },
       ])
     }

@@ -62,6 +62,11 @@ proof fn signs_agree(a: Fraction, x: Rational) {
   claim (a.top() == 0) == (x.top == 0) and (a.top() > 0) == (x.top > 0)
 }
 
+proof fn own_quotient_is_one(quotient: Fraction, a: Fraction) {
+  require quotient.is_quotient(a, a), a.top() != 0
+  claim quotient.top() == quotient.bottom()
+}
+
 // The next two give the very same fraction, and not just its value, so any function treats it
 // alike.
 internal proof fn negation_undoes(a: Fraction, negation: Fraction) {
@@ -74,14 +79,34 @@ internal proof fn negation_distributes(a: Fraction, negation: Fraction, b: Fract
   claim if negation.add(b).neg() returns back { back == a.sub(b) }
 
   if negation.add(b).neg() returns back {
-    // The two are reduced by the same divisor, since their numerators have the same size.
-    of_sum = negation.numerator.mul(b.denominator).add(b.numerator.mul(a.denominator))
-    of_difference = a.numerator.mul(b.denominator).add(b.neg().numerator.mul(a.denominator))
-    prove of_sum.value() == -of_difference.value()
-    of_sum.magnitude.equals_by_value(of_difference.magnitude)
-    prove back.denominator == a.sub(b).denominator
-    tops_agree(back, a.sub(b), of_difference.value(), a.bottom() * b.bottom())
+    bottoms_agree(negation, b, a, b.neg())
+    tops_agree(back, a.sub(b), a.value().minus(b.value()).top, a.bottom() * b.bottom())
   }
+}
+
+// Opposite sums are reduced by the same divisor, since their numerators have the same size.
+proof fn bottoms_agree(a: Fraction, b: Fraction, c: Fraction, d: Fraction) {
+  require a.top() == -c.top(), a.denominator == c.denominator, a.add(b) returns _
+  require b.top() == -d.top(), b.denominator == d.denominator, c.add(d) returns _
+  claim a.add(b).denominator == c.add(d).denominator
+
+  if are_short(a, b) {
+    sizes_agree(
+      cross_sum(a, b, a.denominator, b.denominator),
+      cross_sum(c, d, c.denominator, d.denominator),
+    )
+  } else {
+    common = a.denominator.magnitude.gcd(b.denominator.magnitude).to_integer()
+    (j, k) = (divide_exactly(a.denominator, common), divide_exactly(b.denominator, common))
+    sizes_agree(cross_sum(a, b, j, k), cross_sum(c, d, j, k))
+  }
+}
+
+proof fn sizes_agree(a: Integer, b: Integer) {
+  require a.value() == -b.value()
+  claim a.magnitude == b.magnitude
+
+  a.magnitude.equals_by_value(b.magnitude)
 }
 
 proof fn tops_agree(a: Fraction, b: Fraction, top: Int, bottom: Int) {
