@@ -40,9 +40,13 @@ internal fn product(a: Moments, b: Moments) -> Moments {
     b.mean.value().squared(),
     b.variance.value(),
   )
-  of_a = a.about(Fraction(0))
-  of_b = b.about(Fraction(0))
-  central = powers.about(List.filled_by(min(of_a.size, of_b.size), k => of_a[k].mul(of_b[k])), mean)
+
+  // A fixed factor just scales the other's distances from its mean. That saves moving its moments
+  // to 0 and back, which is slow if they're long.
+  of_a = a.about(if b.variance.is_zero() { a.mean } else { Fraction(0) })
+  of_b = b.about(if a.variance.is_zero() { b.mean } else { Fraction(0) })
+  averages = List.filled_by(min(of_a.size, of_b.size), k => of_a[k].mul(of_b[k]))
+  central = powers.about(averages, averages[1])
   assemble(mean, variance, central.get(3), central.get(4))
 }
 
