@@ -66,6 +66,31 @@ fn named_subtotals(limit: Duration) -> Bool {
   line.variance == Fraction(size, 4) and total.depends_on("coin 0")
 }
 
+// README.md's job size.
+fn job(name: Str) -> Quantity {
+  Quantity.from_outcomes(name, [
+    Outcome { value: Fraction(10), chance: Fraction(3, 4) },
+    Outcome { value: Fraction(50), chance: Fraction(1, 4) },
+  ])
+}
+
+fn teams_in_a_list(limit: Duration) -> Bool {
+  start = Clock.monotonic()
+  var teams = List.filled(2, Quantity.constant(Fraction(0)))
+  for i in 0..size {
+    if Clock.monotonic() - start > limit { fail TooSlow { model: "teams", terms: i, limit } }
+
+    // allow(repeated-copy): This is how a user would write it, so the copy has to be cheap.
+    teams[i % 2] = teams[i % 2].add(job("job {i}"))
+  }
+
+  total = teams[0].named("north").add(teams[1].named("south"))
+  total.mean() == Fraction(2_000_000)
+    and total.variance() == Fraction(30_000_000)
+    and total.breakdown().inputs.map(line => "{line.source} {line.variance}")
+      == ["north 15000000", "south 15000000"]
+}
+
 fn long_table() -> Bool {
   rows = List.filled_by(size, i => Outcome { value: Fraction(i), chance: Fraction(1, size) })
   Quantity.from_outcomes("die", rows).variance() == Fraction(size * size - 1, 12)
@@ -178,12 +203,7 @@ fn unlike_fractions() -> Bool {
 fn tiny_risk() -> Bool {
   risk = Fraction(1, 1_000_000_000_000_000).squared()
   (step, limit) = (Fraction(1, 1_000_000_000), 500ms)
-  minutes = Quantity.from_outcomes("job size", [
-    Outcome { value: Fraction(10), chance: Fraction(3, 4) },
-    Outcome { value: Fraction(50), chance: Fraction(1, 4) },
-  ])
-
-  day = Quantity.random_sum(Quantity.poisson("jobs", Fraction(12)), minutes)
+  day = Quantity.random_sum(Quantity.poisson("jobs", Fraction(12)), job("job size"))
   start = Clock.monotonic()
   capacity = day.safe_capacity(risk, step)
   floor = day.safe_floor(risk, step)
@@ -205,6 +225,7 @@ fn main() {
   for join in Join.all { check("a sum by {join}", () => joined_by([join], limit)) }
   check("a sum by every join", () => joined_by(Join.all, limit))
   check("named subtotals", () => named_subtotals(limit))
+  check("teams in a list", () => teams_in_a_list(limit))
 
   // These have fractions with thousands of digits, and take up to three times as long as that sum.
   for shrink in Shrink.all {
