@@ -33,19 +33,22 @@ fn long_sum() -> Bool {
 // The ways to join a new term to a running total.
 type Join = total_plus | plus_total | total_minus | minus_total
 
+fn joined(join: Join, take total: Quantity, take term: Quantity) -> Quantity {
+  match join {
+    :total_plus => total.add(term)
+    :plus_total => term.add(total)
+    :total_minus => total.sub(term)
+    :minus_total => term.sub(total)
+  }
+}
+
 // Makes the long sum by these joins in turn, and gives up if that takes longer than the limit.
 fn joined_by(joins: [Join], limit: Duration) -> Bool {
   start = Clock.monotonic()
   var total = Quantity.constant(Fraction(0))
   for i in 0..size {
     if Clock.monotonic() - start > limit { fail TooSlow { model: "{joins}", terms: i, limit } }
-    term = coin("coin {i}", Fraction(0), Fraction(1))
-    total = match joins[i % joins.size] {
-      :total_plus => total.add(term)
-      :plus_total => term.add(total)
-      :total_minus => total.sub(term)
-      :minus_total => term.sub(total)
-    }
+    total = joined(joins[i % joins.size], total, coin("coin {i}", Fraction(0), Fraction(1)))
   }
 
   total.variance() == Fraction(size, 4) and total.breakdown().inputs.size == size
@@ -89,6 +92,24 @@ fn teams_in_a_list(limit: Duration) -> Bool {
     and total.variance() == Fraction(30_000_000)
     and total.breakdown().inputs.map(line => "{line.source} {line.variance}")
       == ["north 15000000", "south 15000000"]
+}
+
+// Makes the long sum while the old total is still in a map, so that it can't be moved. Wherever a
+// caller keeps a total, that's the most that it can cost.
+fn copied_totals(is_named: Bool, limit: Duration) -> Bool {
+  start = Clock.monotonic()
+  var totals = Map<Text, Quantity>()
+  for i in 0..size {
+    if Clock.monotonic() - start > limit { fail TooSlow { model: "copies", terms: i, limit } }
+    total = copy totals.get("total") else Quantity.constant(Fraction(0))
+    sum = joined(Join.all[i % Join.all.size], total, coin("coin {i}", Fraction(0), Fraction(1)))
+    totals["total"] = if is_named { sum.named("subtotal {i}") } else { sum }
+  }
+
+  total = totals.get("total") else return false
+  total.variance() == Fraction(size, 4)
+    and total.breakdown().inputs.size == (if is_named { 1 } else { size })
+    and List.filled_by(size, i => "coin {i}").all(name => total.depends_on(name))
 }
 
 fn long_table() -> Bool {
@@ -226,6 +247,8 @@ fn main() {
   check("a sum by every join", () => joined_by(Join.all, limit))
   check("named subtotals", () => named_subtotals(limit))
   check("teams in a list", () => teams_in_a_list(limit))
+  check("copied totals", () => copied_totals(is_named: false, limit: limit))
+  check("copied named totals", () => copied_totals(is_named: true, limit: limit))
 
   // These have fractions with thousands of digits, and take up to three times as long as that sum.
   for shrink in Shrink.all {
