@@ -23,13 +23,14 @@ internal fn break_down(variance: Fraction, sources: Sources) -> Breakdown {
     if sources.has_one_part(name, variance) { result.is_one_line(name, variance) }
   }
 
+  parts = sources.all_parts()
   var inputs = List<Contribution>(), joint = variance
-  for source, part in sources.parts {
-    invariant inputs.size + _rest.size() == sources.parts.size
+  for source, part in parts {
+    invariant inputs.size + _rest.size() == parts.size
     invariant if inputs.size == 0 { joint == variance }
     invariant if inputs.size == 1 and inputs[0].variance == variance { joint.top() == 0 }
     invariant every input in inputs { input.variance.top() >= 0 and input.share.top() >= 0 }
-    invariant every input in inputs { sources.parts.get(input.source) == input.variance }
+    invariant every input in inputs { parts.get(input.source) == input.variance }
     invariant every input in inputs {
       if input.variance == variance { is_all_of(input.share, variance) }
     }

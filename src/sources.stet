@@ -1,15 +1,21 @@
 // The named inputs that a quantity depends on, and the variance that each causes by itself.
 
 import ./fraction { Fraction }
+import ./layers { LayeredMap }
 
 internal type Sources {
   // An input stays here even if its part is 0, since the quantity can still depend on it.
-  internal readonly parts: Map<Text, Fraction> = Map(),
+  parts: LayeredMap<Fraction> = LayeredMap(),
   // The inputs inside a quantity that was named. Their variance is in that name's part, but the
   // quantity still depends on them. One may have a part too, as from another branch of a mixture.
-  hidden: Set<Text> = Set(),
+  hidden: LayeredMap<Hidden> = LayeredMap(),
 }
-  claim every _, part in @parts { part.top() >= 0 }
+  claim every name: Text {
+    if @parts.lookup(name) is some(part) { part.top() >= 0 }
+  }
+
+// A hidden input has only its name.
+type Hidden {}
 
 internal fn Sources.empty() -> Sources {
   claim every name: Text { not result.has(name) }
@@ -17,7 +23,21 @@ internal fn Sources.empty() -> Sources {
   Sources {}
 }
 
-internal fn Sources.has(self, name: Str) -> Bool { @parts.has(name) or @hidden.has(name) }
+internal fn Sources.has(self, name: Str) -> Bool {
+  claim result == (@parts.lookup(name) is not none or @hidden.lookup(name) is not none)
+
+  @parts.get(name) is not none or @hidden.get(name) is not none
+}
+
+// Returns each part, by its input's name.
+internal fn Sources.all_parts(self) -> Map<Text, Fraction> {
+  claim every _, part in result { part.top() >= 0 }
+  claim every name: Text, part: Fraction {
+    if @has_one_part(name, part) { result.size == 1 and result.get(name) == part }
+  }
+
+  @parts.to_map()
+}
 
 // How many names it takes to walk the inputs.
 fn Sources.size(self) -> Int { @parts.size + @hidden.size }
@@ -31,11 +51,11 @@ internal fn Sources.shared_with(self, other: Sources) -> Text? {
 
   // Either may be a running total, so only the smaller is walked.
   fewer = if @size() < other.size() { self } else { other }
-  for name, _ in fewer.parts {
+  for name, _ in fewer.parts.to_map() {
     if @has(name) and other.has(name) { return name }
   }
 
-  for name in fewer.hidden {
+  for name, _ in fewer.hidden.to_map() {
     if @has(name) and other.has(name) { return name }
   }
 
@@ -46,7 +66,7 @@ internal fn Sources.add(edit self, name: Str, part: Fraction) {
   proved require part.top() >= 0
   claim every each: Text { @has(each) == ((old self).has(each) or each == name) }
 
-  @parts[name] = if @parts.get(name) is some(earlier) { earlier.add(part) } else { part }
+  @parts.put(name, if @parts.get(name) is some(earlier) { earlier.add(part) } else { part })
 }
 
 // Adds each of the other's inputs, with its part multiplied by `factor`.
@@ -54,11 +74,20 @@ internal fn Sources.add_all(edit self, other: Sources, factor: Fraction) {
   proved require factor.top() >= 0
   claim every name: Text { @has(name) == ((old self).has(name) or other.has(name)) }
 
-  for name, part in other.parts { @add(name, part.mul(factor)) }
-  @hidden.add_all(other.hidden)
+  parts = other.all_parts()
+  for name, part in parts {
+    invariant every each: Text {
+      @has(each) == ((old self).has(each) or (parts.has(each) and not _rest.has(each)))
+    }
+
+    @add(name, part.mul(factor))
+  }
+
+  hide(edit @hidden, other.hidden.to_map())
 }
 
 // Returns the inputs of both. The smaller goes into the larger, so that a running total is cheap.
+// Freezing keeps it so if the total is copied.
 internal fn Sources.merged(take self, take other: Sources) -> Sources {
   claim every name: Text {
     result.has(name) == ((old self).has(name) or (old other).has(name))
@@ -66,6 +95,8 @@ internal fn Sources.merged(take self, take other: Sources) -> Sources {
 
   if @size() < other.size() { swap(edit self, edit other) }
   @add_all(other, Fraction(1))
+  @parts.freeze()
+  @hidden.freeze()
   self
 }
 
@@ -76,13 +107,22 @@ internal fn Sources.named(take self, name: Str, variance: Fraction) -> Sources {
   claim result.has_one_part(name, variance)
 
   var hidden = take @hidden
-  for inner, _ in @parts { hidden.add(inner) }
+  hide(edit hidden, @parts.to_map())
+  hidden.freeze()
 
   var sources = Sources { hidden }
   sources.add(name, variance)
   sources
 }
 
+fn hide<V: Owned>(edit hidden: LayeredMap<Hidden>, inputs: Map<Text, V>) {
+  claim every name: Text {
+    (hidden.lookup(name) is none) == ((old hidden).lookup(name) is none and not inputs.has(name))
+  }
+
+  for name, _ in inputs { hidden.put(name, Hidden {}) }
+}
+
 internal spec fn Sources.has_one_part(self, name: Text, part: Fraction) -> Bool {
-  @parts.size == 1 and @parts.get(name) == part
+  @parts.has_one_entry() and @parts.lookup(name) == part
 }

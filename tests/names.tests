@@ -111,6 +111,21 @@ test "a name doesn't make a quantity independent of what's inside it" {
   expect either("site", team, south(), Fraction(0)).add(jobs) fails :shared_source("jobs")
 }
 
+test "a long total keeps every source, and a refusal names the earliest that's shared" {
+  is_named = each(false, true)
+  var totals = List.filled(1, coin("0"))
+  for i in 1..=100 {
+    sum = (copy totals[i - 1]).add(coin("{i}"))
+    totals.push(if is_named { sum.named("{i}") } else { sum })
+  }
+
+  for at, total in totals[..100] {
+    for i in 0..100 { expect total.depends_on("{i}") == (i <= at) }
+    expect (copy totals[100]).add(coin("{at}")) fails :shared_source("{at}")
+    expect (copy total).named("a").mul(totals[100]) fails :shared_source("0")
+  }
+}
+
 test "an earlier name is still a source" {
   expect north().named("east").add(coin("north")) fails :shared_source("north")
 }

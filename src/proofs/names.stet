@@ -11,7 +11,8 @@ pub proof fn named_has_one_line(quantity: Quantity, name: Str) {
 // Whatever couldn't be combined before naming can't be combined after it.
 pub proof fn naming_hides_no_dependence(a: Quantity, b: Quantity, name: Str) {
   require not are_independent(a, b)
-  claim not are_independent(a.named(name), b) and not are_independent(a, b.named(name))
+  claim if a.named(name) returns named { not are_independent(named, b) }
+  claim if b.named(name) returns named { not are_independent(a, named) }
 }
 
 pub proof fn naming_keeps_guarantees(quantity: Quantity, name: Str, threshold: Fraction) {
