@@ -1,8 +1,9 @@
 // A map from names that's cheap to copy, since its copies share most of their entries. Stet copies
 // a running total that's kept in a list or a map, each time that it's added to.
 
-// Copying this few entries is quicker than searching one more layer.
-const smallest_layer = 16
+// Fewer entries than this are quick to copy. They aren't frozen, so a caller's `const` can hold
+// them.
+const smallest_layer = 256
 
 // Where layers have the same name, the newest one's value counts.
 internal type LayeredMap<V: Copy + Owned> {
@@ -58,10 +59,10 @@ internal fn LayeredMap.to_map(self) -> Map<Text, V> {
 
 // Lets later copies share the entries so far. Layers of like size are merged, so in all, an entry
 // moves about once for each time that the map doubles.
-internal fn LayeredMap.freeze(edit self) {
+internal fn LayeredMap.freeze(edit self, smallest: Size = smallest_layer) {
   claim every name: Text { identical(@lookup(name), (old self).lookup(name)) }
 
-  if @newest.size < smallest_layer { return }
+  if @newest.size < smallest { return }
   while @frozen.last() is some(last) and last.size < 2 * @newest.size {
     invariant every name: Text { identical(@lookup(name), (old self).lookup(name)) }
     decreases @frozen.size

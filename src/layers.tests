@@ -12,7 +12,7 @@ test "a layered map and its copies agree with plain maps, in order too" (steps: 
         layered.put("{number}", at)
         plain["{number}"] = at
       }
-      :freeze => layered.freeze()
+      :freeze => layered.freeze(16)
       :keep_copy => kept.push((copy layered, copy plain))
     }
   }
@@ -30,7 +30,7 @@ test "freezing leaves little to copy" {
   for number in 1..=2000 {
     layered.put("{number}", number)
     if number % batch != 0 { continue }
-    layered.freeze()
+    layered.freeze(16)
     expect layered.newest.size < 16 and layered.frozen.size <= 7
   }
 }
