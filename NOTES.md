@@ -16,6 +16,7 @@
 ## Other rules
 - "A few" moments, in SPEC.md, are two, three or four.
 - A result's third or fourth moment is unknown if that of an input is. A quantity that doesn't vary has them all.
+- A kurtosis is given and read as the plain one, which is 3 for a normal curve. An excess kurtosis that's given by mistake is taken on trust, if some quantity has that shape.
 - Moments that no quantity has are rejected, and so are ones that no quantity in the given range has.
 - A count has to be known to be whole and not negative, from its table or its range. Wholeness is kept by sums, products and mixtures of whole values, and is lost on scaling by a number that isn't whole.
 - An input whose values are whole has its limits rounded inward to whole numbers.
@@ -45,4 +46,5 @@
   - The fourth-power bound needs the fourth central moment, and a g that isn't 0. It's max(0, -g) + 27 × fourth / (256 × |g|³).
 - Each of an average's limits is rounded up to a multiple of the step before they're compared. The answer is the least, and names the earliest bound above if they tie.
 - A capacity, a floor or an average's limit prints exactly: as a decimal with no trailing zeros if it has one that ends, and otherwise as a fraction.
+- A caller's `const` can hold a quantity with up to 255 sources. Stet may refuse one with more, which has to be built as the program runs.
 - Dividing a `Fraction` by 0 is the caller's mistake, and panics.
