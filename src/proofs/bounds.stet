@@ -112,6 +112,9 @@ proof fn height_value(
   ratio_quotient(slope, third, t, s * s * s, variance, v, s * s)
   same_ratio(slope, t * s * s, s * s * s * v, t, v * s)
   lean = slope.mul(gap)
+
+  // The prover doesn't reliably find this step by itself.
+  ratio_product(lean, slope, t, v * s, gap, d, s)
   rest = square.sub(lean)
   ratio_difference(rest, square, lean, v * d * d, t * d, v * s * s)
   ratio_difference(rest.sub(variance), rest, variance, v * d * d - t * d, v * v, v * s * s)
