@@ -37,8 +37,7 @@ internal fn LayeredMap.put(edit self, name: Str, take value: V) {
     identical(@lookup(each), if each == name { some(value) } else { (old self).lookup(each) })
   }
 
-  if @get(name) is none { @size += 1 }
-  @newest[name] = value
+  if @newest.put(name, value) is none and not @frozen.any(layer => layer.has(name)) { @size += 1 }
 }
 
 // Returns the entries, in the order that their names were first put.

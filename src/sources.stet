@@ -62,7 +62,7 @@ internal fn Sources.shared_with(self, other: Sources) -> Text? {
   none
 }
 
-internal fn Sources.add(edit self, name: Str, part: Fraction) {
+internal fn Sources.add(edit self, name: Str, take part: Fraction) {
   proved require part.top() >= 0
   claim every each: Text { @has(each) == ((old self).has(each) or each == name) }
 
