@@ -23,9 +23,7 @@ internal fn LayeredMap.get(self, name: Str) -> read V? {
   claim identical(result, @lookup(name))
 
   if @newest.get(name) is some(value) { return value }
-  for at, layer in reverse @frozen {
-    invariant identical(lookup_in(@frozen[..at], name), @lookup(name))
-
+  for layer in reverse @frozen {
     if layer.get(name) is some(value) { return value }
   }
 
@@ -63,7 +61,6 @@ internal fn LayeredMap.freeze(edit self, smallest: Size = smallest_layer) {
 
   if @newest.size < smallest { return }
   while @frozen.last() is some(last) and last.size < 2 * @newest.size {
-    invariant every name: Text { identical(@lookup(name), (old self).lookup(name)) }
     decreases @frozen.size
 
     @newest = covered(@frozen.remove(@frozen.size - 1).into_owned(), @newest)

@@ -388,6 +388,8 @@ pub fn Quantity.mixture(name: Str, branches: [Branch]) -> Quantity fails Problem
   var components = List<formulas.Component>(), range: Range? = none, within = Fraction(0)
   for at, Branch { quantity, chance } in branches {
     invariant components == components_of(branches[..at])
+
+    // This is what the choice doesn't cause.
     invariant within.equals(formulas.variance_within(components))
     invariant if range is some(so_far) {
       holds_branches(so_far, branches[..at])

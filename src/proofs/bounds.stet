@@ -110,7 +110,7 @@ proof fn height_value(
   same_ratio(square, d * d, s * s, v * d * d, v * s * s)
   slope = third.div(variance)
   ratio_quotient(slope, third, t, s * s * s, variance, v, s * s)
-  same_ratio(slope, t * s * s, s * s * s * v, t, v * s)
+  same_ratio(slope, t * s * s, s * s * s * v, t, v * s)  // This cancels s².
   lean = slope.mul(gap)
 
   // The prover doesn't reliably find this step by itself.

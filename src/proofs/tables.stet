@@ -118,8 +118,6 @@ proof fn height_rises(v: Int, t: Int, gap: Int, y: Int) {
   require v > 0, 0 < gap <= y, height_at(v, t, gap) > 0
   claim height_at(v, t, y) >= height_at(v, t, gap)
 
-  prove v * gap > t
-
   // The difference of the two heights factors into these, and neither is negative.
   prove (y - gap) * (v * y + v * gap - t) >= 0
 }
