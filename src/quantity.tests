@@ -1,3 +1,5 @@
+import /tests/samples { either, lines, wholes }
+
 fn input(name: Str, mean: Int, variance: Int, range: Range = Range {}) -> Quantity {
   Quantity.from_moments(name, Moments(Fraction(mean), Fraction(variance)), range)
 }
@@ -11,8 +13,6 @@ fn spike(name: Str) -> Quantity {
     is_whole: true,
   })
 }
-
-fn wholes(numbers: [Int]) -> List<Fraction> { numbers.map(number => Fraction(number)) }
 
 test "an input's moments have to fit its range" {
   expect input("size", 0, 1, Range.non_negative()) fails :moments_outside_range
@@ -84,13 +84,6 @@ fn from_percents(name: Str, rows: [(Int, Int)]) -> Quantity {
   Quantity.from_outcomes(name, outcomes)
 }
 
-fn either(name: Str, a: Quantity, b: Quantity, chance: Fraction = Fraction(1, 2)) -> Quantity {
-  Quantity.mixture(name, [
-    Branch { quantity: a, chance },
-    Branch { quantity: b, chance: Fraction(1).sub(chance) },
-  ])
-}
-
 test "a table may be unsorted, repeat a value, and have rows that never happen" {
   quantity = from_percents("a", [(4, 20), (0, 75), (-9, 0), (4, 5)])
   expect quantity.moments == spike("a").moments and quantity.range == spike("a").range
@@ -153,34 +146,28 @@ test "a count has to be whole, not negative, and independent of the terms" {
   expect Quantity.random_sum(spike("jobs"), size).add(size) fails :shared_source("size")
 }
 
-// Lists the contributions to the variance, and then the joint one.
-fn parts(quantity: Quantity) -> Text {
-  split = quantity.breakdown()
-  "{split.inputs.map(part => "{part.source} {part.variance}").join(", ")}; {split.joint_variance}"
-}
-
 test "a sum's terms contribute their variances, largest first" {
   total = input("c", 1, 4).sub(input("b", 1, 1).scaled(Fraction(3))).add(input("a", 1, 4))
-  expect parts(total) == "b 9, a 4, c 4; 0"
+  expect lines(total) == "b 9, a 4, c 4; 0"
   expect total.breakdown().inputs[0].share == Fraction(9, 17)
 }
 
 test "a product has a joint part, whatever the order of its factors" {
   (a, b, c) = (input("a", 1, 1), input("b", 2, 3), input("c", 3, 5))
-  expect parts(a.mul(b).mul(c)) == "a 36, b 27, c 20; 77"
-  expect parts(c.mul(b).mul(a)) == "a 36, b 27, c 20; 77"
+  expect lines(a.mul(b).mul(c)) == "a 36, b 27, c 20; 77"
+  expect lines(c.mul(b).mul(a)) == "a 36, b 27, c 20; 77"
   expect a.mul(b).mul(c).breakdown().joint_share == Fraction(77, 160)
 }
 
 test "a mixture's choice contributes the gap between its branches" {
   base = input("base", 10, 4)
   mixed = either("day", base, base.add(input("rush", 10, 6)))
-  expect parts(mixed) == "day 25, base 4, rush 3; 0"
+  expect lines(mixed) == "day 25, base 4, rush 3; 0"
 }
 
 test "a random sum's count and terms contribute separately" {
   total = Quantity.random_sum(input("jobs", 20, 30, Range.count()), input("size", 5, 4))
-  expect parts(total) == "jobs 750, size 80; 0"
+  expect lines(total) == "jobs 750, size 80; 0"
 }
 
 test "with no variance, every share is 0" {

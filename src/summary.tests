@@ -1,4 +1,4 @@
-fn wholes(numbers: [Int]) -> List<Fraction> { numbers.map(number => Fraction(number)) }
+import /tests/samples { wholes }
 
 test "the averages of powers give the central moments, and come back" {
   // This is 0 three times in four, and otherwise 4.

@@ -1,6 +1,7 @@
 // Runs large models through the package, and checks their exact answers.
 
-import moments { Branch, Fraction, Moments, Outcome, Quantity }
+import moments { Fraction, Outcome, Quantity }
+import /tests/samples { coin, either, fair, job_size, power }
 
 const size = 100_000
 
@@ -14,18 +15,9 @@ fn check(model: Str, is_right: fn() -> Bool fails moments.Problem | TooSlow) {
   Console.print("{model}: {Clock.monotonic() - start}")
 }
 
-fn coin(name: Str, tails: Fraction, heads: Fraction) -> Quantity {
-  Quantity.from_outcomes(name, [tails, heads].map(value => Outcome {
-    value,
-    chance: Fraction(1, 2),
-  }))
-}
-
 fn long_sum() -> Bool {
   var total = Quantity.constant(Fraction(0))
-  for i in 0..size {
-    total = total.add(coin("coin {i}", Fraction(0), Fraction(1)))
-  }
+  for i in 0..size { total = total.add(coin("coin {i}")) }
 
   total.variance() == Fraction(size, 4) and total.breakdown().inputs.size == size
 }
@@ -48,7 +40,7 @@ fn joined_by(joins: [Join], limit: Duration) -> Bool {
   var total = Quantity.constant(Fraction(0))
   for i in 0..size {
     if Clock.monotonic() - start > limit { fail TooSlow { model: "{joins}", terms: i, limit } }
-    total = joined(joins[i % joins.size], total, coin("coin {i}", Fraction(0), Fraction(1)))
+    total = joined(joins[i % joins.size], total, coin("coin {i}"))
   }
 
   total.variance() == Fraction(size, 4) and total.breakdown().inputs.size == size
@@ -60,21 +52,13 @@ fn named_subtotals(limit: Duration) -> Bool {
   var total = Quantity.constant(Fraction(0))
   for i in 0..size {
     if Clock.monotonic() - start > limit { fail TooSlow { model: "subtotals", terms: i, limit } }
-    term = coin("coin {i}", Fraction(0), Fraction(1)).named("team {i}")
+    term = coin("coin {i}").named("team {i}")
     sum = if i % 2 == 0 { total.add(term) } else { term.add(total) }
     total = sum.named("subtotal {i}")
   }
 
   [line] = total.breakdown().inputs else return false
   line.variance == Fraction(size, 4) and total.depends_on("coin 0")
-}
-
-// README.md's job size.
-fn job(name: Str) -> Quantity {
-  Quantity.from_outcomes(name, [
-    Outcome { value: Fraction(10), chance: Fraction(3, 4) },
-    Outcome { value: Fraction(50), chance: Fraction(1, 4) },
-  ])
 }
 
 fn teams_in_a_list(limit: Duration) -> Bool {
@@ -84,7 +68,7 @@ fn teams_in_a_list(limit: Duration) -> Bool {
     if Clock.monotonic() - start > limit { fail TooSlow { model: "teams", terms: i, limit } }
 
     // allow(repeated-copy): This is how a user would write it, so the copy has to be cheap.
-    teams[i % 2] = teams[i % 2].add(job("job {i}"))
+    teams[i % 2] = teams[i % 2].add(job_size("job {i}"))
   }
 
   total = teams[0].named("north").add(teams[1].named("south"))
@@ -102,7 +86,7 @@ fn copied_totals(is_named: Bool, limit: Duration) -> Bool {
   for i in 0..size {
     if Clock.monotonic() - start > limit { fail TooSlow { model: "copies", terms: i, limit } }
     total = copy totals.get("total") else Quantity.constant(Fraction(0))
-    sum = joined(Join.all[i % Join.all.size], total, coin("coin {i}", Fraction(0), Fraction(1)))
+    sum = joined(Join.all[i % Join.all.size], total, coin("coin {i}"))
     totals["total"] = if is_named { sum.named("subtotal {i}") } else { sum }
   }
 
@@ -121,17 +105,13 @@ fn long_table() -> Bool {
 fn long_product() -> Bool {
   var total = Quantity.constant(Fraction(1)), square = Fraction(1)
   for i in 0..360 {
-    total = total.mul(coin("month {i}", Fraction(99, 100), Fraction(101, 100)))
+    total = total.mul(fair("month {i}", Fraction(99, 100), Fraction(101, 100)))
     square = square.mul(Fraction(10_001, 10_000))
   }
 
   total.variance() == square.sub(Fraction(1))
     and total.breakdown().inputs.size == 360
     and 0.95 < total.approximate_percentile(Fraction(1, 2)).value < 1.0
-}
-
-fn power(base: Fraction, exponent: Size) -> Fraction {
-  Fraction.of_integers(base.numerator.pow(exponent), base.denominator.pow(exponent))
 }
 
 // Returns ratio + ratio² and so on, for this many terms.
@@ -146,7 +126,7 @@ fn daily_takings(limit: Duration) -> Bool {
   var total = Quantity.constant(Fraction(0))
   for i in 0..days {
     if Clock.monotonic() - start > limit { fail TooSlow { model: "takings", terms: i, limit } }
-    total = total.add(coin("day {i}", Fraction(100), Fraction(200))).scaled(rate)
+    total = total.add(fair("day {i}", Fraction(100), Fraction(200))).scaled(rate)
   }
 
   split = total.breakdown()
@@ -191,17 +171,14 @@ fn shrunk_by(shrink: Shrink, limit: Duration) -> Bool {
   var total = Quantity.constant(Fraction(0))
   for i in 0..steps {
     if Clock.monotonic() - start > limit { fail TooSlow { model: "{shrink}", terms: i, limit } }
-    sum = total.add(coin("coin {i}", Fraction(0), Fraction(2)))
+    sum = total.add(fair("coin {i}", Fraction(0), Fraction(2)))
     total = match shrink {
       :scaled => sum.scaled(kept)
       :total_times => sum.mul(works("step {i}"))
       :times_total => works("step {i}").mul(sum)
       :thinned => Quantity.random_sum(sum, works("step {i}"))
       :repeated => Quantity.random_sum(works("step {i}"), sum)
-      :mixed => Quantity.mixture("step {i}", [
-        Branch { quantity: sum, chance: copy kept },
-        Branch { quantity: Quantity.constant(Fraction(0)), chance: Fraction(1).sub(kept) },
-      ])
+      :mixed => either("step {i}", sum, Quantity.constant(Fraction(0)), kept)
     }
   }
 
@@ -214,7 +191,7 @@ fn shrunk_by(shrink: Shrink, limit: Duration) -> Bool {
 fn unlike_fractions() -> Bool {
   var total = Quantity.constant(Fraction(0))
   for i in 1..=2000 {
-    total = total.add(coin("coin {i}", Fraction(-1, i), Fraction(1, i)))
+    total = total.add(fair("coin {i}", Fraction(-1, i), Fraction(1, i)))
   }
 
   total.variance().to_fixed(4) == "1.6444" and total.breakdown().inputs[0].source == "coin 1"
@@ -224,7 +201,7 @@ fn unlike_fractions() -> Bool {
 fn tiny_risk() -> Bool {
   risk = Fraction(1, 1_000_000_000_000_000).squared()
   (step, limit) = (Fraction(1, 1_000_000_000), 500ms)
-  day = Quantity.random_sum(Quantity.poisson("jobs", Fraction(12)), job("job size"))
+  day = samples.day()
   start = Clock.monotonic()
   capacity = day.safe_capacity(risk, step)
   floor = day.safe_floor(risk, step)

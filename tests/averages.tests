@@ -1,5 +1,6 @@
 import moments { AverageBound, AverageLimit, Fraction, Moments, Quantity, Range }
-import ./model { Descriptions, Rows, Steps, average, build, coin, day }
+import ./model { Descriptions, Rows, Steps, average, build }
+import ./samples { coin, day }
 
 type Quarters = Int where -60 <= it <= 60
 type Twelfths = Int where 1 <= it <= 30

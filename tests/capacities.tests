@@ -1,5 +1,6 @@
 import moments { Fraction, Guarantee, Moments, Quantity, Range, SafeCapacity, SafeFloor }
-import ./model { Descriptions, Rows, Steps, average, build, coin, day }
+import ./model { Descriptions, Rows, Steps, average, build }
+import ./samples { coin, day }
 
 type Percent = Int where 0 <= it <= 99
 type Sixths = Int where 1 <= it <= 30

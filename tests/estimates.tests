@@ -1,5 +1,6 @@
 import moments { Estimate, Fraction, Moments, Outcome, Quantity, Range }
-import ./model { Descriptions, Rows, Steps, Value, Weight, build, coin, day }
+import ./model { Descriptions, Rows, Steps, Value, Weight, build }
+import ./samples { coin, day, power }
 
 fn shaped(skewness: Fraction?, kurtosis: Fraction?, range: Range = Range {}) -> Quantity {
   Quantity.from_moments(
@@ -314,10 +315,6 @@ fn growth(periods: Size, low: Int, high: Int) -> Quantity {
     low: power(Fraction(low, 100), periods),
     high: power(Fraction(high, 100), periods),
   })
-}
-
-fn power(base: Fraction, exponent: Size) -> Fraction {
-  Fraction.of_integers(base.numerator.pow(exponent), base.denominator.pow(exponent))
 }
 
 test "thirty years of growth are read from a shifted lognormal" {

@@ -1,5 +1,6 @@
 import moments { Bound, Fraction, Guarantee, Moments, Quantity, Range }
-import ./model { Descriptions, Rows, Steps, average, build, coin }
+import ./model { Descriptions, Rows, Steps, average, build }
+import ./samples { coin }
 
 fn limit(bound: Bound, top: Int, bottom: Int = 1) -> Guarantee {
   Guarantee { at_most: Fraction(top, bottom), bound }

@@ -73,19 +73,6 @@ pub fn build(start: Rows, steps: [Step], descriptions: [Description] = []) -> Bo
   both
 }
 
-// A fair coin, as a table of 0 and 1.
-pub fn coin() -> Quantity { build([(0, 1), (1, 1)], []).quantity }
-
-// README.md's day: a Poisson count of jobs, which each take 10 minutes or 50.
-pub fn day() -> Quantity {
-  size = Quantity.from_outcomes("job size", [
-    Outcome { value: Fraction(10), chance: Fraction(3, 4) },
-    Outcome { value: Fraction(50), chance: Fraction(1, 4) },
-  ])
-
-  Quantity.random_sum(Quantity.poisson("jobs", Fraction(12)), size)
-}
-
 fn after(both: Both, step: Step, name: Str, told: Description?) -> Both {
   match step {
     :add(rows) => added(both, input(name, rows, told))

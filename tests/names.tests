@@ -1,18 +1,6 @@
-import moments { Branch, Fraction, Moments, Outcome, Quantity }
-import ./model { Counts, Descriptions, Rows, Steps, Value, Weight, build, day }
-
-fn fair(name: Str, a: Fraction, b: Fraction) -> Quantity {
-  Quantity.from_outcomes(name, [a, b].map(value => Outcome { value, chance: Fraction(1, 2) }))
-}
-
-fn coin(name: Str) -> Quantity { fair(name, Fraction(0), Fraction(1)) }
-
-fn either(name: Str, a: Quantity, b: Quantity, chance: Fraction = Fraction(1, 2)) -> Quantity {
-  Quantity.mixture(name, [
-    Branch { quantity: a, chance },
-    Branch { quantity: b, chance: Fraction(1).sub(chance) },
-  ])
-}
+import moments { Fraction, Moments, Quantity }
+import ./model { Counts, Descriptions, Rows, Steps, Value, Weight, build }
+import ./samples { coin, day, either, fair, job_size, lines }
 
 fn other_day() -> Quantity {
   size = fair("repair size", Fraction(30), Fraction(60))
@@ -22,12 +10,6 @@ fn other_day() -> Quantity {
 fn north() -> Quantity { day().named("north") }
 
 fn south() -> Quantity { other_day().named("south") }
-
-// Lists the lines' variances, and then the joint one.
-fn lines(quantity: Quantity) -> Text {
-  split = quantity.breakdown()
-  "{split.inputs.map(line => "{line.source} {line.variance}").join(", ")}; {split.joint_variance}"
-}
 
 fn shares(quantity: Quantity) -> List<Fraction> {
   quantity.breakdown().inputs.map(line => line.share)
@@ -59,12 +41,7 @@ test "a name takes in what's joint inside it, and not what's joint outside" {
 test "a named count is still a count" {
   (calm, rush) = (Quantity.poisson("calm", Fraction(12)), Quantity.poisson("rush", Fraction(20)))
   arrivals = either("kind of day", calm, rush, Fraction(4, 5)).named("arrivals")
-  size = Quantity.from_outcomes("job size", [
-    Outcome { value: Fraction(10), chance: Fraction(3, 4) },
-    Outcome { value: Fraction(50), chance: Fraction(1, 4) },
-  ])
-
-  expect lines(Quantity.random_sum(arrivals, size)) == "arrivals 9536, job size 4080; 0"
+  expect lines(Quantity.random_sum(arrivals, job_size())) == "arrivals 9536, job size 4080; 0"
 }
 
 test "named branches have a line for each name" {
