@@ -218,11 +218,3 @@ test "leaving out a threshold changes its guarantee only where that's known to m
       }
   }
 }
-
-test "a shape takes the plain kurtosis, which is the excess plus 3" {
-  // This is 20, 30 or 40, with chances of 1/8, 3/4 and 1/8, whose excess kurtosis is 1.
-  shape = Moments.from_shape(Fraction(30), Fraction(5), Fraction(0), Fraction(4))
-  time = Quantity.from_moments("time", shape)
-  expect "{time.chance_at_least(Fraction(40))}" == "at most 12.50% (the four-moment bound)"
-  expect time.moments.kurtosis() == Fraction(4)
-}

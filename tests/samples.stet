@@ -1,7 +1,32 @@
 // The inputs and helpers that the tests share. This isn't a .tests file, so that test/large.stet
 // can import it too.
 
-import moments { Branch, Fraction, Outcome, Quantity }
+import moments { Branch, Fraction, Moments, Outcome, Quantity, Range }
+
+// An input that's known by just its mean and variance.
+pub fn input(name: Str, mean: Int, variance: Int, range: Range = Range {}) -> Quantity {
+  Quantity.from_moments(name, Moments(Fraction(mean), Fraction(variance)), range)
+}
+
+// This is 0 three times in four, and otherwise 4.
+pub fn spike(name: Str) -> Quantity {
+  moments = Moments(Fraction(1), Fraction(3), Fraction(6), Fraction(21))
+  Quantity.from_moments(name, moments, Range {
+    low: Fraction(0),
+    high: Fraction(4),
+    is_whole: true,
+  })
+}
+
+// Each row has a value and its chance in percent.
+pub fn from_percents(name: Str, rows: [(Int, Int)]) -> Quantity {
+  outcomes = rows.map(((value, percent)) => Outcome {
+    value: Fraction(value),
+    chance: Fraction(percent, 100),
+  })
+
+  Quantity.from_outcomes(name, outcomes)
+}
 
 // A table of two values with equal chances.
 pub fn fair(name: Str, a: Fraction, b: Fraction) -> Quantity {
