@@ -38,6 +38,14 @@ test "a capacity and a floor print exactly" {
   expect "{load.safe_floor(risk, Fraction(1, 3))}".starts_with("169/3, missed")
 }
 
+test "a guarantee that meets a tiny risk can print as more than it" {
+  risk = Fraction(1, 1_000_000)
+  capacity = day().safe_capacity(risk, Fraction(15))
+  expect "{capacity}" == "3720, exceeded with a chance of at most 0.01% (the four-moment bound)"
+  expect capacity.guarantee.at_most == Fraction(996_840_000, 1_001_027_968_883_707)
+  expect capacity.guarantee.at_most.is_below(risk)
+}
+
 test "a tiny risk and a tiny step lose no digits" {
   load = Quantity.from_moments("load", Moments(Fraction(100), Fraction(100)))
   capacity = load.safe_capacity(exactly("1/1{"0".repeat(30)}"), Fraction(1, 1_000_000_000))

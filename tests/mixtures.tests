@@ -1,7 +1,7 @@
 // Mixtures, which are one of several quantities, chosen at random.
 
-import moments { Fraction, Moments, Quantity, Range }
-import ./samples { either, from_percents, input, spike, wholes }
+import moments { Branch, Fraction, Moments, Quantity, Range }
+import ./samples { either, from_percents, input, refusal, spike, wholes }
 
 test "a mixture's variance includes the gap between its branches" {
   mixed = either("day", input("a", 10, 4), input("b", 20, 6))
@@ -31,4 +31,18 @@ test "branches may share a source with each other, but not with the choice" {
   expect mixed.moments.powers() == wholes([0, 4, 0, 64])
   expect either("a", spike("b"), spike("a")) fails :shared_source("a")
   expect mixed.add(either("sign", spike("b"), spike("c"))) fails :shared_source("sign")
+}
+
+test "a mixture is refused for a negative chance, then a wrong total, then a shared source" {
+  (first, second, sentence) = each(
+    (Fraction(3, 2), Fraction(-1, 2), "a chance can't be negative"),
+    (Fraction(1, 2), Fraction(1, 3), "the chances add up to 5/6, and not to 1"),
+    (Fraction(1, 2), Fraction(1, 2), "both values depend on \"x\", so they aren't independent"),
+  )
+  branches = [
+    Branch { quantity: input("x", 1, 1), chance: first },
+    Branch { quantity: Quantity.constant(Fraction(1)), chance: second },
+  ]
+
+  expect refusal(() => Quantity.mixture("x", branches)) == sentence
 }

@@ -1,7 +1,7 @@
 // Products and fixed multiples.
 
-import moments { Fraction, Moments, Range }
-import ./samples { input, spike, wholes }
+import moments { Fraction, Moments, Quantity, Range }
+import ./samples { input, lines, spike, wholes }
 
 test "a product has the moments and the range of its outcomes" {
   // The product is -16 one time in 16, and otherwise 0.
@@ -15,6 +15,20 @@ test "scaling multiplies each power" {
   halved = spike("a").scaled(Fraction(-1, 2))
   expect halved.moments.powers() == [Fraction(-1, 2), Fraction(1), Fraction(-2), Fraction(4)]
   expect halved.range == Range { low: Fraction(-2), high: Fraction(0) }
+}
+
+test "a factor that doesn't vary scales the moments that are known, on either side" {
+  rate = input("rate", -2, 0)
+  load = Quantity.from_moments("load", Moments(Fraction(1), Fraction(3), Fraction(6)))
+  product = if each(true, false) { rate.mul(load) } else { load.mul(rate) }
+  expect product.moments == Moments(Fraction(-2), Fraction(12), Fraction(-48))
+  expect product.moments.fourth is none and lines(product) == "load 12, rate 0; 0"
+}
+
+test "a product of factors that don't vary has every moment" {
+  product = input("rate", -2, 0).mul(Quantity.constant(Fraction(5)))
+  expect product.mean() == Fraction(-10) and product.variance() == Fraction(0)
+  expect product.moments.third == Fraction(0) and product.moments.fourth == Fraction(0)
 }
 
 test "a product of values that share a source is refused" {

@@ -2,7 +2,7 @@
 
 import moments { Branch, Fraction, Moments, Outcome, Quantity, Range }
 import ./model { Rows, Weight, build }
-import ./samples { from_percents, input, spike, wholes }
+import ./samples { fair, from_percents, input, job_size, lines, refusal, spike, wholes }
 
 test "a fixed number of terms is a plain sum" {
   sum = spike("a").add(spike("b")).add(spike("c"))
@@ -27,6 +27,31 @@ test "no terms add up to 0" {
   total = Quantity.random_sum(Quantity.poisson("jobs", Fraction(0)), input("size", 5, 4))
   expect total.moments.powers() == wholes([0, 0, 0, 0])
   expect Quantity.poisson("jobs", Fraction(-1)) fails :negative_variance
+}
+
+test "a term may be a random sum itself" {
+  visit = Quantity.random_sum(Quantity.poisson("jobs", Fraction(2)), job_size())
+  total = Quantity.random_sum(Quantity.poisson("customers", Fraction(3)), visit)
+  expect total.moments
+    == Moments(Fraction(120), Fraction(9000), Fraction(888_000), Fraction(348_780_000))
+  expect lines(total) == "customers 4800, jobs 2400, job size 1800; 0"
+  expect "{total.safe_capacity(Fraction(1, 20), Fraction(15))}"
+    == "405, exceeded with a chance of at most 4.74% (the four-moment bound)"
+}
+
+test "a factor is drawn for each term if it's inside the sum, and once if it's outside" {
+  jobs = Quantity.poisson("jobs", Fraction(100))
+  pace = fair("pace", Fraction(1, 2), Fraction(3, 2))
+
+  inside = Quantity.random_sum(jobs, job_size().mul(pace))
+  expect inside.mean() == Fraction(2000) and inside.variance() == Fraction(87_500)
+  expect lines(inside) == "jobs 40000, job size 30000, pace 10000; 7500"
+  expect inside.safe_capacity(Fraction(1, 20), Fraction(15)).value == Fraction(2760)
+
+  outside = Quantity.random_sum(jobs, job_size()).mul(pace)
+  expect outside.mean() == Fraction(2000) and outside.variance() == Fraction(1_087_500)
+  expect lines(outside) == "pace 1000000, jobs 40000, job size 30000; 17500"
+  expect outside.safe_capacity(Fraction(1, 20), Fraction(15)).value == Fraction(3960)
 }
 
 test "a random sum doesn't guess a moment of its count or of its term" {
@@ -67,4 +92,11 @@ test "a count has to be whole, not negative, and independent of the terms" {
   expect Quantity.random_sum(Quantity.constant(Fraction(3, 2)), size) fails :not_a_count
   expect Quantity.random_sum(size, size) fails :shared_source("size")
   expect Quantity.random_sum(spike("jobs"), size).add(size) fails :shared_source("size")
+}
+
+test "a random sum is refused for a shared source before a bad count" {
+  (x, y) = (input("x", 1, 1), input("y", 1, 1))
+  expect refusal(() => Quantity.random_sum(x, y))
+    == "a number of terms has to be known to be whole, and not negative"
+  expect Quantity.random_sum(x, x) fails :shared_source("x")
 }

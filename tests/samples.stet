@@ -1,7 +1,7 @@
 // The inputs and helpers that the tests share. This isn't a .tests file, so that test/large.stet
 // can import it too.
 
-import moments { Branch, Fraction, Moments, Outcome, Quantity, Range }
+import moments { Branch, Fraction, Moments, Outcome, Problem, Quantity, Range }
 
 // An input that's known by just its mean and variance.
 pub fn input(name: Str, mean: Int, variance: Int, range: Range = Range {}) -> Quantity {
@@ -60,6 +60,12 @@ pub fn either(name: Str, a: Quantity, b: Quantity, chance: Fraction = Fraction(1
 pub fn lines(quantity: Quantity) -> Text {
   split = quantity.breakdown()
   "{split.inputs.map(line => "{line.source} {line.variance}").join(", ")}; {split.joint_variance}"
+}
+
+// The sentence that a call is refused with, or none if it isn't refused.
+pub fn refusal(call: fn() -> Quantity fails Problem) -> Text? {
+  _ = call() catch problem { return "{problem}" }
+  none
 }
 
 pub fn wholes(numbers: [Int]) -> List<Fraction> { numbers.map(number => Fraction(number)) }

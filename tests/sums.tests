@@ -1,7 +1,7 @@
 // Sums and differences.
 
 import moments { Fraction, Moments, Quantity, Range }
-import ./samples { input, spike, wholes }
+import ./samples { day, input, spike, wholes }
 
 test "means and variances add" {
   expect input("a", 10, 4).add(input("b", 5, 9)).moments == Moments(Fraction(15), Fraction(13))
@@ -23,6 +23,15 @@ test "what's unknown of one term is unknown of the sum" {
   sum = spike("a").add(input("b", 1, 1, Range.non_negative()))
   expect sum.moments.third is none and sum.moments.fourth is none
   expect sum.range == Range.non_negative()
+}
+
+test "one small term with two moments changes the bound and the curve of the whole sum" {
+  noisy = day().add(input("noise", 0, 1))
+  expect noisy.variance() == Fraction(8401)
+  expect noisy.moments.third is none and noisy.moments.fourth is none
+  expect "{noisy.safe_capacity(Fraction(1, 20), Fraction(15))}"
+    == "645, exceeded with a chance of at most 4.88% (Cantelli's bound)"
+  expect "{noisy.approximate_percentile(Fraction(99, 100))}" == "about 453.2 (normal approximation)"
 }
 
 test "a sum of values that share a source is refused" {
