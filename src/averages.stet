@@ -1,20 +1,19 @@
 // Guaranteed limits on how far a quantity is above or below a capacity, averaged over all outcomes.
 // In this file, `gap` is the capacity's distance above the mean.
 
-part proofs/overtime
+part proofs/average_limits
 
 import ./fraction { Fraction }
 import ./multiples { is_multiple, round_up }
 import ./problem { Problem }
-import ./proofs/excesses
-import ./proofs/ratios {
+import ./proofs/lemmas/average_inequalities as inequalities
+import ./proofs/lemmas/ratios {
   is_over, larger_covers, ratio_difference, ratio_product, ratio_quotient, ratio_sign, ratio_sum,
   same_ratio,
 }
-import ./proofs/tables
+import ./proofs/lemmas/tables { Table }
 import ./range { Range }
 import ./summary { Moments }
-import ./tails { Table }
 
 // If two bounds are equally tight once they're rounded, a limit names the earlier one.
 pub table AverageBound | title: Str {

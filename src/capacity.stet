@@ -1,15 +1,15 @@
 // The levels that a quantity is guaranteed to pass with no more than a given risk.
 
-part proofs/risks
+part proofs/safe_levels
 
 import ./fraction { Fraction, negation_distributes, negation_undoes }
 import ./multiples { is_multiple, least_multiple, negation_is_multiple }
 import ./problem { Problem }
-import ./proofs/ratios { is_over, larger_covers }
-import ./proofs/tables
+import ./proofs/lemmas/ratios { is_over, larger_covers }
+import ./proofs/lemmas/tables { Table }
 import ./range { Range }
 import ./summary { Moments }
-import ./tails { Guarantee, Table }
+import ./tails { Guarantee }
 
 // The guarantee is for the chance of being strictly more than `value`.
 pub data SafeCapacity { value: Fraction, guarantee: Guarantee }

@@ -6,7 +6,7 @@ part proofs/variances
 import ./fraction { Fraction, restate }
 import ./powers
 import ./problem { Problem }
-import ./proofs/order
+import ./proofs/lemmas/order
 import ./rational { Rational, whole }
 import ./summary { Moments, assemble }
 

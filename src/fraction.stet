@@ -1,6 +1,6 @@
 // Exact fractions of any size.
 
-part proofs/arithmetic
+part proofs/lemmas/fractions
 
 import big { Integer }
 import ./rational { Rational }
@@ -314,11 +314,4 @@ pub spec fn Fraction.is_ceiling_of(self, a: Fraction) -> Bool {
 
 pub spec fn Fraction.is_at_most(self, other: Fraction) -> Bool {
   @top() * other.bottom() <= other.top() * @bottom()
-}
-
-internal proof fn order_is_transitive(a: Fraction, b: Fraction) {
-  require a.is_at_most(b)
-  claim every c: Fraction {
-    if b.is_at_most(c) { a.is_at_most(c) }
-  }
 }

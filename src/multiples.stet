@@ -1,9 +1,9 @@
 // The multiples of a step, which a plan's answers are chosen from.
 
-part proofs/multiples
+part proofs/lemmas/multiples
 
 import ./fraction { Fraction }
-import ./proofs/ratios { ratio_covers, ratio_is_under, ratio_sum }
+import ./proofs/lemmas/ratios { ratio_covers, ratio_is_under, ratio_sum }
 
 // Returns the least multiple of the step that isn't below the number.
 internal fn round_up(number: Fraction, step: Fraction) -> Fraction {

@@ -1,6 +1,6 @@
 // Random quantities, and the ways to combine them.
 
-part proofs/names, proofs/outcomes, proofs/thresholds
+part proofs/input_tables, proofs/names, proofs/whole_thresholds
 
 import ./averages { AverageLimit }
 import ./breakdown { Breakdown, break_down }

@@ -1,10 +1,10 @@
 // What's known of the values that a quantity can take.
 
-part proofs/limits, proofs/products
+part proofs/ranges
 
 import ./fraction { Fraction }
 import ./powers
-import ./proofs/order
+import ./proofs/lemmas/order
 import ./rational { Rational, total, whole }
 import ./summary { Moments }
 

@@ -1,14 +1,15 @@
 // Guaranteed limits on the chance that a quantity reaches or passes a threshold. Each holds for
 // every quantity that has the given moments and stays in the given range.
 
-part proofs/bounds, proofs/strict
+part proofs/guarantees, proofs/tail_bounds
 
 import ./fraction { Fraction, order_is_transitive }
-import ./proofs/ratios {
+import ./proofs/lemmas/ratios {
   is_over, ratio_covers, ratio_difference, ratio_product, ratio_quotient, ratio_sign, ratio_sum,
   same_ratio,
 }
-import ./proofs/tables { Row }
+import ./proofs/lemmas/tables { Table }
+import ./proofs/lemmas/tail_inequalities as inequalities
 import ./range { Range }
 import ./summary { Moments, least_fourth }
 

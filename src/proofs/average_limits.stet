@@ -5,19 +5,19 @@ part of averages
 
 // Whether the average overtime, at a capacity that's `gap` above the mean, is at most `limit`.
 pub spec fn overtime_is_within(table: Table, gap: Int, limit: Fraction) -> Bool {
-  excesses.overtime(table.rows, gap) * limit.bottom()
+  inequalities.overtime(table.rows, gap) * limit.bottom()
     <= limit.top() * (tables.sum0(table.rows) * table.scale)
 }
 
 pub spec fn idle_time_is_within(table: Table, gap: Int, limit: Fraction) -> Bool {
-  excesses.idle_time(table.rows, gap) * limit.bottom()
+  inequalities.idle_time(table.rows, gap) * limit.bottom()
     <= limit.top() * (tables.sum0(table.rows) * table.scale)
 }
 
 // The limit is top / bottom of the table's units.
 proof fn limit_covers(table: Table, d: Int, limit: Fraction, top: Int, bottom: Int) {
   require table.scale > 0, is_over(limit, top, bottom * table.scale)
-  require excesses.overtime(table.rows, d) * bottom <= top * tables.sum0(table.rows)
+  require inequalities.overtime(table.rows, d) * bottom <= top * tables.sum0(table.rows)
   claim overtime_is_within(table, d, limit)
 }
 
@@ -45,12 +45,12 @@ proof fn range_is_sound(
   ratio_sign(capacity, m + d, s)
   if range.low is some(low) {
     ratios.ratio_order(low, capacity, m + l, m + d, s)
-    excesses.low_end_holds(table.rows, l, d)
+    inequalities.low_end_holds(table.rows, l, d)
   }
 
   if range.high is some(high) {
     ratios.ratio_order(capacity, high, m + d, m + h, s)
-    excesses.high_end_holds(table.rows, h, d)
+    inequalities.high_end_holds(table.rows, h, d)
   }
 
   if (range.low is not none and d <= l) or (range.high is not none and d >= h) {
@@ -70,7 +70,7 @@ proof fn range_is_sound(
       ratio_product(room.mul(reach), room, -l, s, reach, h - d, s)
       ratio_quotient(limit, room.mul(reach), -l * (h - d), s * s, width, h - l, s)
       same_ratio(limit, -l * (h - d) * s, s * s * (h - l), -l * (h - d), (h - l) * s)
-      excesses.both_ends_hold(table.rows, l, h, d)
+      inequalities.both_ends_hold(table.rows, l, h, d)
       limit_covers(table, d, limit, -l * (h - d), h - l)
     }
     (some(low), none) => {
@@ -110,7 +110,7 @@ proof fn scarf_is_sound(table: Table, limit: Fraction, variance: Fraction, gap: 
   square = variance.add(gap.squared())
   ratio_sum(square, variance, gap.squared(), v, d * d, s * s)
   ratios.ratio_order(root.squared(), square, r * r, (v + d * d) * bottom * bottom, unit * unit)
-  excesses.scarf_holds(table.rows, v, d, top, bottom)
+  inequalities.scarf_holds(table.rows, v, d, top, bottom)
 }
 
 proof fn fourth_power_is_sound(table: Table, fourth: Fraction, gap: Fraction, d: Int) {
@@ -122,7 +122,7 @@ proof fn fourth_power_is_sound(table: Table, fourth: Fraction, gap: Fraction, d:
   claim overtime_is_within(table, d, fourth_power(fourth, gap))
 
   (f, size) = (table.fourth, d.abs())
-  k = 256 * excesses.cube(size)
+  k = 256 * inequalities.cube(size)
   ratio_sign(gap, d, s)
   distance = gap.max(gap.neg())
   prove is_over(distance, size, s)
@@ -137,7 +137,7 @@ proof fn fourth_power_is_sound(table: Table, fourth: Fraction, gap: Fraction, d:
   least = least_overtime(gap)
   least_overtime_value(gap, d, s)
   ratio_sum(least.add(extra), least, extra, max(-d, 0) * k, 27 * f, k * s)
-  excesses.fourth_power_holds(table.rows, f, d)
+  inequalities.fourth_power_holds(table.rows, f, d)
   limit_covers(table, d, least.add(extra), max(-d, 0) * k + 27 * f, k)
 }
 
@@ -158,7 +158,7 @@ pub proof fn overtime_is_sound(
   exact_gap = capacity.sub(moments.mean)
   ratio_difference(exact_gap, capacity, moments.mean, table.mean + gap, table.mean, table.scale)
   ratio_sign(exact_gap, gap, table.scale)
-  (part, whole) = (excesses.overtime(table.rows, gap), tables.sum0(table.rows) * table.scale)
+  (part, whole) = (inequalities.overtime(table.rows, gap), tables.sum0(table.rows) * table.scale)
   match best.bound {
     :range => if by_range(moments.mean, range, capacity) is some(limit) {
       range_is_sound(table, moments, range, capacity, gap, limit)
@@ -186,8 +186,8 @@ pub proof fn idle_time_is_sound(
   claim idle_time_is_within(table, gap, idle_time(moments, range, capacity, step).at_most)
 
   tables.mirrored_sums(table.rows, gap)
-  excesses.mirrored_overtime(table.rows, gap)
-  tails.mirror_fits(table, moments, range)
+  inequalities.mirrored_overtime(table.rows, gap)
+  tables.mirror_fits(table, moments, range)
   overtime_is_sound(
     table.mirrored(),
     moments.negated(),

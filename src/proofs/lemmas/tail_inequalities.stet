@@ -1,31 +1,6 @@
 // The inequalities behind the tail bounds, for any table of whole numbers.
 
-// An outcome's distance above the mean, and its weight.
-pub spec data Row { distance: Int, weight: Int }
-
-pub spec fn has_weights(rows: [Row]) -> Bool {
-  every row in rows { row.weight >= 0 }
-}
-
-// The weight of the outcomes that are at least `gap` above the mean.
-pub spec fn tail(rows: [Row], gap: Int) -> Int {
-  rows.sum(row => if row.distance >= gap { row.weight } else { 0 })
-}
-
-// The weighted sums of the distances' powers, from 0 to 4.
-pub spec fn sum0(rows: [Row]) -> Int { rows.sum(row => row.weight) }
-
-pub spec fn sum1(rows: [Row]) -> Int { rows.sum(row => row.weight * row.distance) }
-
-pub spec fn sum2(rows: [Row]) -> Int { rows.sum(row => row.weight * square(row.distance)) }
-
-pub spec fn sum3(rows: [Row]) -> Int {
-  rows.sum(row => row.weight * square(row.distance) * row.distance)
-}
-
-pub spec fn sum4(rows: [Row]) -> Int { rows.sum(row => row.weight * square(square(row.distance))) }
-
-pub spec fn square(x: Int) -> Int { x * x }
+import ./tables { Row, has_central, has_weights, square, sum0, sum1, sum2, sum3, sum4, tail }
 
 pub proof fn tail_is_a_part(rows: [Row], gap: Int) {
   require has_weights(rows)
@@ -99,13 +74,6 @@ pub spec fn height_at(v: Int, t: Int, y: Int) -> Int { v * y * y - t * y - v * v
 
 pub spec fn slack_of(v: Int, t: Int, f: Int) -> Int { f * v - v * v * v - t * t }
 
-pub spec fn has_central(rows: [Row], v: Int, t: Int, f: Int) -> Bool {
-  sum1(rows) == 0
-    and sum2(rows) == v * sum0(rows)
-    and sum3(rows) == t * sum0(rows)
-    and sum4(rows) == f * sum0(rows)
-}
-
 pub proof fn pearson_holds(rows: [Row], v: Int, t: Int, f: Int) {
   require has_weights(rows), sum0(rows) > 0, v > 0, has_central(rows, v, t, f)
   claim slack_of(v, t, f) >= 0
@@ -170,22 +138,4 @@ pub proof fn four_moments_hold(
   squares_cover_tail(rows, a, b, height * v, gap, least)
   kernel_squares(rows, v, t, f, slack, height, gap)
   cancel(tail(rows, gap), sum0(rows) * slack * v, least)
-}
-
-// The weight of the outcomes that are at most `gap` above the mean.
-pub spec fn lower_tail(rows: [Row], gap: Int) -> Int {
-  rows.sum(row => if row.distance <= gap { row.weight } else { 0 })
-}
-
-pub spec fn mirrored(rows: [Row]) -> [Row] {
-  rows.map(row => Row { ..row, distance: -row.distance })
-}
-
-pub proof fn mirrored_sums(rows: [Row], gap: Int) {
-  claim tail(mirrored(rows), -gap) == lower_tail(rows, gap)
-  claim sum0(mirrored(rows)) == sum0(rows)
-  claim sum1(mirrored(rows)) == -sum1(rows)
-  claim sum2(mirrored(rows)) == sum2(rows)
-  claim sum3(mirrored(rows)) == -sum3(rows)
-  claim sum4(mirrored(rows)) == sum4(rows)
 }

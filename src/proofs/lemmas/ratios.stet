@@ -1,6 +1,6 @@
 // What Fraction's arithmetic does to ratios that needn't be in their lowest terms.
 
-import ../fraction { Fraction }
+import ../../fraction { Fraction }
 
 pub spec fn is_over(a: Fraction, top: Int, bottom: Int) -> Bool {
   opaque
@@ -15,6 +15,11 @@ pub proof fn same_ratio(a: Fraction, top: Int, bottom: Int, new_top: Int, new_bo
 pub proof fn ratio_sign(a: Fraction, top: Int, bottom: Int) {
   require is_over(a, top, bottom)
   claim (a.top() > 0) == (top > 0) and (a.top() == 0) == (top == 0) and bottom > 0
+}
+
+pub proof fn ratio_negation(negation: Fraction, a: Fraction, top: Int, bottom: Int) {
+  require negation.top() == -a.top(), negation.bottom() == a.bottom(), is_over(a, top, bottom)
+  claim is_over(negation, -top, bottom)
 }
 
 proof fn through(r: Int, rb: Int, middle: Int, middle_bottom: Int, top: Int, bottom: Int) {

@@ -1,6 +1,6 @@
 // How arithmetic keeps Rationals in order, and keeps them whole.
 
-import ../rational { Rational }
+import ../../rational { Rational }
 
 pub proof fn chain(x: Rational, y: Rational, z: Rational) {
   require x.is_at_most(y), y.is_at_most(z)

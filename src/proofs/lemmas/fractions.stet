@@ -62,6 +62,13 @@ proof fn signs_agree(a: Fraction, x: Rational) {
   claim (a.top() == 0) == (x.top == 0) and (a.top() > 0) == (x.top > 0)
 }
 
+internal proof fn order_is_transitive(a: Fraction, b: Fraction) {
+  require a.is_at_most(b)
+  claim every c: Fraction {
+    if b.is_at_most(c) { a.is_at_most(c) }
+  }
+}
+
 proof fn own_quotient_is_one(quotient: Fraction, a: Fraction) {
   require quotient.is_quotient(a, a), a.top() != 0
   claim quotient.top() == quotient.bottom()
