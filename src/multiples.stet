@@ -3,7 +3,7 @@
 part proofs/lemmas/multiples
 
 import ./fraction { Fraction }
-import ./proofs/lemmas/ratios { ratio_covers, ratio_is_under, ratio_sum }
+import ./proofs/lemmas/ratios { ratio_compare, ratio_sum }
 
 // Returns the least multiple of the step that isn't below the number.
 internal fn round_up(number: Fraction, step: Fraction) -> Fraction {

@@ -5,6 +5,7 @@ part proofs/ranges
 import ./fraction { Fraction }
 import ./powers
 import ./proofs/lemmas/order
+import ./proofs/lemmas/rounding
 import ./rational { Rational, total, whole }
 import ./summary { Moments }
 

@@ -5,12 +5,14 @@ part proofs/guarantees, proofs/tail_bounds
 
 import ./fraction { Fraction, order_is_transitive }
 import ./proofs/lemmas/ratios {
-  is_over, ratio_covers, ratio_difference, ratio_product, ratio_quotient, ratio_sign, ratio_sum,
-  same_ratio,
+  is_over, ratio_compare, ratio_difference, ratio_product, ratio_quotient, ratio_rounded,
+  ratio_sign, ratio_sum, same_ratio,
 }
+import ./proofs/lemmas/rounding
 import ./proofs/lemmas/tables { Table }
 import ./proofs/lemmas/tail_inequalities as inequalities
 import ./range { Range }
+import ./rational { Rational }
 import ./summary { Moments, least_fourth }
 
 // If two bounds are equally tight, a guarantee names the earlier one.

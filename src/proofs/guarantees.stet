@@ -19,7 +19,8 @@ pub proof fn at_least_is_sound(
   if range.is_whole {
     first = threshold.ceil()
     first_gap = first.top() * table.scale - table.mean
-    rounding_keeps_tail(table, threshold, first, gap)
+    ratio_rounded(threshold, table.mean + gap, table.scale, first)
+    rounding_keeps_tail(table, gap, first.top())
     bound_is_sound(table, guarantee.bound, moments, range, first, first_gap, guarantee.at_most)
   } else {
     bound_is_sound(table, guarantee.bound, moments, range, threshold, gap, guarantee.at_most)
@@ -59,7 +60,8 @@ pub proof fn more_than_is_sound(
   if range.is_whole {
     floor = threshold.floor()
     next = floor.add(Fraction(1))
-    next_keeps_tail(table, threshold, floor, gap)
+    ratio_rounded(threshold, m + gap, s, floor)
+    rounding_keeps_tail(table, gap + 1, floor.top() + 1)
     prove is_over(next, (floor.top() + 1) * s, s)
     at_least_is_sound(table, moments, range, next, (floor.top() + 1) * s - m)
   } else if range.high == threshold {
@@ -90,59 +92,18 @@ pub proof fn less_than_is_sound(
   more_than_is_sound(table.mirrored(), moments.negated(), range.negated(), threshold.neg(), -gap)
 }
 
-// No whole value is between a threshold and its ceiling.
-proof fn rounding_passes_no_value(
-  threshold: Fraction,
-  first: Fraction,
-  at: Int,
-  s: Int,
-  value: Int,
-) {
-  require first.is_ceiling_of(threshold), is_over(threshold, at, s), s > 0, value % s == 0
-  claim (value >= at) == (value >= first.top() * s)
+// Among whole values, the tail that starts `gap` above the mean also starts at the whole number
+// `first`.
+proof fn rounding_keeps_tail(table: Table, gap: Int, first: Int) {
+  spec first_gap = first * table.scale - table.mean
 
-  ratio_sign(threshold, at, s)
-  prove (first.top() - 1) * s < at <= first.top() * s
-}
-
-proof fn rounding_keeps_tail(table: Table, threshold: Fraction, first: Fraction, gap: Int) {
-  spec first_gap = first.top() * table.scale - table.mean
-
-  require first.is_ceiling_of(threshold), is_over(threshold, table.mean + gap, table.scale)
   require table.has_whole_values()
+  require (first - 1) * table.scale < table.mean + gap <= first * table.scale
 
-  claim is_over(first, table.mean + first_gap, table.scale)
   claim tables.tail(table.rows, first_gap) == tables.tail(table.rows, gap)
 
   prove every row in table.rows { (row.distance >= gap) == (row.distance >= first_gap) } by {
-    rounding_passes_no_value(
-      threshold,
-      first,
-      table.mean + gap,
-      table.scale,
-      table.mean + row.distance,
-    )
-  }
-}
-
-// No whole value is between a threshold and the one after its floor.
-proof fn next_passes_no_value(threshold: Fraction, floor: Fraction, at: Int, s: Int, value: Int) {
-  require floor.is_floor_of(threshold), is_over(threshold, at, s), s > 0, value % s == 0
-  claim (value > at) == (value >= (floor.top() + 1) * s)
-
-  ratio_sign(threshold, at, s)
-  prove floor.top() * s <= at < (floor.top() + 1) * s
-}
-
-proof fn next_keeps_tail(table: Table, threshold: Fraction, floor: Fraction, gap: Int) {
-  spec next_gap = (floor.top() + 1) * table.scale - table.mean
-
-  require floor.is_floor_of(threshold), is_over(threshold, table.mean + gap, table.scale)
-  require table.has_whole_values()
-
-  claim tables.tail(table.rows, next_gap) == tables.tail(table.rows, gap + 1)
-
-  prove every row in table.rows { (row.distance >= gap + 1) == (row.distance >= next_gap) } by {
-    next_passes_no_value(threshold, floor, table.mean + gap, table.scale, table.mean + row.distance)
+    start = Rational { top: table.mean + gap, bottom: table.scale }
+    rounding.passes_no_whole(start, first, Rational { ..start, top: table.mean + row.distance })
   }
 }

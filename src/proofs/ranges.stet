@@ -9,26 +9,13 @@ proof fn rounding_holds(tight: Range, given: Range, x: Rational) {
   claim tight.holds(x) == given.holds(x)
 
   if not given.is_whole or not x.is_whole() { return }
-  if (given.low, tight.low) is (some(limit), some(ceiling)) { ceiling_holds(limit, ceiling, x) }
-  if (given.high, tight.high) is (some(limit), some(floor)) { floor_holds(limit, floor, x) }
-}
+  if (given.low, tight.low) is (some(limit), some(ceiling)) {
+    rounding.passes_no_whole(limit.value(), ceiling.top(), x)
+  }
 
-// Rounding a limit inward passes no whole number.
-proof fn floor_holds(limit: Fraction, floor: Fraction, x: Rational) {
-  require floor.is_floor_of(limit), x.is_whole()
-  claim x.is_at_most(floor.value()) == x.is_at_most(limit.value())
-
-  number = x.top / x.bottom
-  prove x.is_at_most(floor.value()) == (number <= floor.top())
-  prove x.is_at_most(limit.value()) == (number * limit.bottom() <= limit.top())
-}
-
-proof fn ceiling_holds(limit: Fraction, ceiling: Fraction, x: Rational) {
-  require ceiling.is_ceiling_of(limit), x.is_whole()
-  claim ceiling.value().is_at_most(x) == limit.value().is_at_most(x)
-
-  number = x.top / x.bottom
-  prove limit.value().is_at_most(x) == (limit.top() <= number * limit.bottom())
+  if (given.high, tight.high) is (some(limit), some(floor)) {
+    rounding.passes_no_whole(limit.value().negated(), -floor.top(), x.negated())
+  }
 }
 
 // A sum.

@@ -158,7 +158,7 @@ proof fn four_moments_is_sound(
   inequalities.pearson_holds(table.rows, v, t, f)
   most_chance_value(variance, gap, height, slack, v, d, h, k, s)
   inequalities.four_moments_hold(table.rows, v, t, f, k, h, d)
-  ratio_covers(
+  ratio_compare(
     limit,
     k * v,
     k * (v + d * d) + h * h,
@@ -193,14 +193,14 @@ proof fn bound_is_sound(
     :markov => if range.low is some(low) {
       markov_value(limit, moments.mean, low, threshold, m, table.low, d, s)
       inequalities.markov_holds(table.rows, table.low, d)
-      ratio_covers(limit, -table.low, d - table.low, part, whole)
+      ratio_compare(limit, -table.low, d - table.low, part, whole)
     }
     :cantelli => {
       gap = threshold.sub(moments.mean)
       ratio_difference(gap, threshold, moments.mean, m + d, m, s)
       cantelli_value(limit, moments.variance, gap, v, d, s)
       inequalities.cantelli_holds(table.rows, v, d)
-      ratio_covers(limit, v, v + d * d, part, whole)
+      ratio_compare(limit, v, v + d * d, part, whole)
     }
     :four_moments => if (moments.third, moments.fourth) is (some(third), some(fourth)) {
       gap = threshold.sub(moments.mean)

@@ -41,6 +41,6 @@ proof fn rounding_is_upward(
   claim number.is_at_most(multiple)
 
   (top, bottom) = (number.top() * step.bottom(), number.bottom() * step.top())
-  ratio_is_under(steps, top, bottom, count.top(), 1)
-  ratio_covers(multiple, count.top() * step.top(), step.bottom(), number.top(), number.bottom())
+  ratio_compare(steps, top, bottom, count.top(), 1)
+  ratio_compare(multiple, count.top() * step.top(), step.bottom(), number.top(), number.bottom())
 }

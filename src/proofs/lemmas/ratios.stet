@@ -100,9 +100,11 @@ pub proof fn ratio_quotient(
   claim is_over(quotient, a_top * b_bottom, a_bottom * b_top)
 }
 
-pub proof fn ratio_covers(a: Fraction, top: Int, bottom: Int, part: Int, whole: Int) {
-  require is_over(a, top, bottom), part * bottom <= top * whole
-  claim part * a.bottom() <= a.top() * whole
+// The fraction is on the same side of part / whole as its ratio is.
+pub proof fn ratio_compare(a: Fraction, top: Int, bottom: Int, part: Int, whole: Int) {
+  require is_over(a, top, bottom)
+  claim (part * a.bottom() <= a.top() * whole) == (part * bottom <= top * whole)
+  claim (a.top() * whole <= part * a.bottom()) == (top * whole <= part * bottom)
 }
 
 pub proof fn ratio_order(a: Fraction, b: Fraction, a_top: Int, b_top: Int, bottom: Int) {
@@ -115,9 +117,23 @@ pub proof fn ratio_is_unique(a: Fraction, top: Int, other_top: Int, bottom: Int)
   claim top == other_top
 }
 
-pub proof fn ratio_is_under(a: Fraction, top: Int, bottom: Int, part: Int, whole: Int) {
-  require is_over(a, top, bottom), a.top() * whole <= part * a.bottom()
-  claim top * whole <= part * bottom
+pub proof fn ratio_rounded(a: Fraction, top: Int, bottom: Int, rounded: Fraction) {
+  spec at = rounded.top() * bottom
+
+  require is_over(a, top, bottom)
+
+  claim if rounded.is_floor_of(a) { at <= top < at + bottom }
+  claim if rounded.is_ceiling_of(a) { at - bottom < top <= at }
+
+  if rounded.is_floor_of(a) {
+    ratio_compare(a, top, bottom, rounded.top(), 1)
+    ratio_compare(a, top, bottom, rounded.top() + 1, 1)
+  }
+
+  if rounded.is_ceiling_of(a) {
+    ratio_compare(a, top, bottom, rounded.top() - 1, 1)
+    ratio_compare(a, top, bottom, rounded.top(), 1)
+  }
 }
 
 pub proof fn larger_covers(a: Fraction, larger: Fraction, part: Int, whole: Int) {
