@@ -8,8 +8,8 @@ import ./multiples { is_multiple, round_up }
 import ./problem { Problem }
 import ./proofs/lemmas/average_inequalities as inequalities
 import ./proofs/lemmas/ratios {
-  is_over, larger_covers, ratio_difference, ratio_product, ratio_quotient, ratio_sign, ratio_sum,
-  same_ratio,
+  is_over, larger_covers, ratio_difference, ratio_product, ratio_quotient, ratio_restate,
+  ratio_sign, ratio_sum,
 }
 import ./proofs/lemmas/tables { Table }
 import ./range { Range }

@@ -5,8 +5,8 @@ part proofs/guarantees, proofs/tail_bounds
 
 import ./fraction { Fraction, order_is_transitive }
 import ./proofs/lemmas/ratios {
-  is_over, ratio_compare, ratio_difference, ratio_product, ratio_quotient, ratio_rounded,
-  ratio_sign, ratio_sum, same_ratio,
+  is_over, ratio_compare, ratio_difference, ratio_product, ratio_quotient, ratio_restate,
+  ratio_rounded, ratio_sign, ratio_sum,
 }
 import ./proofs/lemmas/rounding
 import ./proofs/lemmas/tables { Table }

@@ -69,7 +69,7 @@ proof fn range_is_sound(
       ratio_difference(width, high, low, m + h, m + l, s)
       ratio_product(room.mul(reach), room, -l, s, reach, h - d, s)
       ratio_quotient(limit, room.mul(reach), -l * (h - d), s * s, width, h - l, s)
-      same_ratio(limit, -l * (h - d) * s, s * s * (h - l), -l * (h - d), (h - l) * s)
+      ratio_restate(limit, -l * (h - d) * s, s * s * (h - l), -l * (h - d), (h - l) * s)
       inequalities.both_ends_hold(table.rows, l, h, d)
       limit_covers(table, d, limit, -l * (h - d), h - l)
     }
@@ -100,7 +100,7 @@ proof fn scarf_is_sound(table: Table, limit: Fraction, variance: Fraction, gap: 
   (v, top, bottom) = (table.variance, limit.top() * s, limit.bottom())
   unit = bottom * s
   ratio_sign(variance, v, s * s)
-  same_ratio(gap, d, s, d * bottom, unit)
+  ratio_restate(gap, d, s, d * bottom, unit)
   twice = limit.add(limit)
   (root, r) = (twice.add(gap), 2 * top + d * bottom)
   ratio_sum(root, twice, gap, 2 * top, d * bottom, unit)
@@ -133,7 +133,7 @@ proof fn fourth_power_is_sound(table: Table, fourth: Fraction, gap: Fraction, d:
   ratio_product(fourth.times(27), fourth, f, s * s * s * s, Fraction(27), 27, 1)
   extra = fourth.times(27).div(cube.times(256))
   ratio_quotient(extra, fourth.times(27), 27 * f, s * s * s * s, cube.times(256), k, s * s * s)
-  same_ratio(extra, 27 * f * s * s * s, s * s * s * s * k, 27 * f, k * s)
+  ratio_restate(extra, 27 * f * s * s * s, s * s * s * s * k, 27 * f, k * s)
   least = least_overtime(gap)
   least_overtime_value(gap, d, s)
   ratio_sum(least.add(extra), least, extra, max(-d, 0) * k, 27 * f, k * s)

@@ -1,4 +1,5 @@
-// A mixture of constants has the mean and the variance of the table that lists them.
+// An input that's given by a table has the mean and the variance of its rows, though it's built as
+// a mixture of constants.
 
 part of quantity
 

@@ -59,10 +59,10 @@ proof fn height_value(
   claim is_over(height_at(variance, third, gap), inequalities.height_at(v, t, d), v * s * s)
 
   square = gap.squared()
-  same_ratio(square, d * d, s * s, v * d * d, v * s * s)
+  ratio_restate(square, d * d, s * s, v * d * d, v * s * s)
   slope = third.div(variance)
   ratio_quotient(slope, third, t, s * s * s, variance, v, s * s)
-  same_ratio(slope, t * s * s, s * s * s * v, t, v * s)  // This cancels s².
+  ratio_restate(slope, t * s * s, s * s * s * v, t, v * s)  // This cancels s².
   lean = slope.mul(gap)
 
   // The prover doesn't reliably find this step by itself.
@@ -80,7 +80,7 @@ proof fn least_fourth_value(variance: Fraction, third: Fraction, v: Int, t: Int,
   unit = s * s * s * s
   square = variance.squared()
   ratio_product(square, variance, v, s * s, variance, v, s * s)
-  same_ratio(square, v * v, unit, v * v * v, v * unit)
+  ratio_restate(square, v * v, unit, v * v * v, v * unit)
   skew = third.squared()
   ratio_product(skew, third, t, s * s * s, third, t, s * s * s)
   extra = skew.div(variance)
@@ -120,7 +120,7 @@ proof fn most_chance_value(
   ratio_sum(divisor, first, second, k * (v + d * d), h * h, unit * v)
   limit = slack.div(divisor)
   ratio_quotient(limit, slack, k, unit, divisor, least, unit * v)
-  same_ratio(limit, k * unit * v, unit * least, k * v, least)
+  ratio_restate(limit, k * unit * v, unit * least, k * v, least)
 }
 
 proof fn four_moments_is_sound(
@@ -152,7 +152,7 @@ proof fn four_moments_is_sound(
   ratio_sign(height, h, v * s * s)
   least = least_fourth(variance, third)
   least_fourth_value(variance, third, v, t, s)
-  same_ratio(fourth, f, s * s * s * s, f * v, v * s * s * s * s)
+  ratio_restate(fourth, f, s * s * s * s, f * v, v * s * s * s * s)
   slack = fourth.sub(least)
   ratio_difference(slack, fourth, least, f * v, v * v * v + t * t, v * s * s * s * s)
   inequalities.pearson_holds(table.rows, v, t, f)

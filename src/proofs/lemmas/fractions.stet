@@ -1,5 +1,5 @@
 // Fraction's arithmetic agrees with Rational's. The prover applies the lemmas that have an `about`
-// by itself, to follow a calculation step by step.
+// by itself, to follow a calculation step by step. ratios.stet says when to use its lemmas instead.
 
 part of fraction
 

@@ -1,4 +1,16 @@
-// What Fraction's arithmetic does to ratios that needn't be in their lowest terms.
+// There are two ways to state a fraction's value, and each has its own lemmas.
+//
+// Use `a.equals(x)` to say that the code follows a formula, as the claims on means and variances
+// do. The prover applies the lemmas of fractions.stet by itself, so a calculation needs no steps if
+// it has the formula's shape.
+//
+// Use `is_over(a, top, bottom)` to follow a calculation over a bottom that you choose, as the
+// proofs about tables and multiples do. Its lemmas, which are below, apply only where they're
+// cited. With `equals`, the prover would also multiply out the bottoms at every step, and in a
+// calculation as long as a bound's, that takes it past its limit.
+//
+// So each needs a lemma to restate a value and one for its sign. `restate` and `signs_agree` are
+// for `equals`, and `ratio_restate` and `ratio_sign` are for `is_over`.
 
 import ../../fraction { Fraction }
 
@@ -7,7 +19,7 @@ pub spec fn is_over(a: Fraction, top: Int, bottom: Int) -> Bool {
   bottom > 0 and a.is_ratio(top, bottom)
 }
 
-pub proof fn same_ratio(a: Fraction, top: Int, bottom: Int, new_top: Int, new_bottom: Int) {
+pub proof fn ratio_restate(a: Fraction, top: Int, bottom: Int, new_top: Int, new_bottom: Int) {
   require is_over(a, top, bottom), new_bottom > 0, top * new_bottom == new_top * bottom
   claim is_over(a, new_top, new_bottom)
 }
