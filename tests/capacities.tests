@@ -1,5 +1,5 @@
 import moments { Fraction, Guarantee, Moments, Quantity, Range, SafeCapacity, SafeFloor }
-import ./model { Descriptions, Rows, Steps, average, build }
+import ./model { Descriptions, Rows, Steps, build, chance_that }
 import ./samples { coin, day }
 
 type Percent = Int where 0 <= it <= 99
@@ -106,8 +106,8 @@ test "a safe capacity or floor is never really passed with more than the risk" (
   (risk, step) = (Fraction(2 * percent + 1, 200), Fraction(sixths, 6))
   capacity = both.quantity.safe_capacity(risk, step).value
   floor = both.quantity.safe_floor(risk, step).value
-  above = average(both.chances, x => Fraction(if capacity.is_below(x) { 1 } else { 0 }))
-  below = average(both.chances, x => Fraction(if x.is_below(floor) { 1 } else { 0 }))
+  above = chance_that(both.chances, x => capacity.is_below(x))
+  below = chance_that(both.chances, x => x.is_below(floor))
   expect not risk.is_below(above) and not risk.is_below(below)
 }
 

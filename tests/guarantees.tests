@@ -1,35 +1,41 @@
+// Guaranteed limits on the chance of a tail.
+
 import moments { Bound, Fraction, Guarantee, Moments, Quantity, Range }
-import ./model { Descriptions, Rows, Steps, average, build }
+import ./model { Descriptions, Rows, Steps, build, chance_that }
 import ./samples { coin }
+
+type Quarters = Int where 1 <= it <= 120
+
+type Tenths = Int where -300 <= it <= 300
 
 fn limit(bound: Bound, top: Int, bottom: Int = 1) -> Guarantee {
   Guarantee { at_most: Fraction(top, bottom), bound }
 }
 
-fn one_if(holds: Bool) -> Fraction {
-  Fraction(if holds { 1 } else { 0 })
-}
+// No guarantee is below the real chance.
 
-test "the real chance of a tail is never above its guarantee" (
+test "the real chance of a tail is never above its guarantee, with or without its threshold" (
   start: Rows,
   steps: Steps,
   descriptions: Descriptions,
   pick: u16,
 ) {
   both = build(start, steps, descriptions[..each(0, 4)])
-  values = both.chances.keys()
+  (quantity, values) = (both.quantity, both.chances.keys())
 
   // A bound comes closest to the real chance right at an outcome.
-  for nudge in [Fraction(-1, 3), Fraction(0), Fraction(1, 1000)] {
+  for nudge in [Fraction(-1, 3), Fraction(-1, 1000), Fraction(0), Fraction(1, 1000)] {
     threshold = values[Int(pick) % values.size].add(nudge)
-    above = average(both.chances, x => one_if(not x.is_below(threshold)))
-    below = average(both.chances, x => one_if(not threshold.is_below(x)))
-    expect not both.quantity.chance_at_least(threshold).at_most.is_below(above)
-    expect not both.quantity.chance_at_most(threshold).at_most.is_below(below)
+    at_least = chance_that(both.chances, x => not x.is_below(threshold))
+    at_most = chance_that(both.chances, x => not threshold.is_below(x))
+    more_than = chance_that(both.chances, x => threshold.is_below(x))
+    less_than = chance_that(both.chances, x => x.is_below(threshold))
+    expect not quantity.chance_at_least(threshold).at_most.is_below(at_least)
+    expect not quantity.chance_at_most(threshold).at_most.is_below(at_most)
+    expect not quantity.chance_more_than(threshold).at_most.is_below(more_than)
+    expect not quantity.chance_less_than(threshold).at_most.is_below(less_than)
   }
 }
-
-type Quarters = Int where 1 <= it <= 120
 
 // The proof of the guarantees is only for finite tables.
 test "the real chance of a Poisson count's tail is never above its guarantee" (quarters: Quarters) {
@@ -47,21 +53,12 @@ fn covers(guarantee: Guarantee, chance: F64) -> Bool {
   guarantee.at_most.to_float() is some(at_most) and chance <= at_most * (1.0 + 1e-12)
 }
 
-test "a further threshold never has a looser guarantee" (start: Rows, steps: Steps) {
-  quantity = build(start, steps).quantity
-  var last = Fraction(1)
-  for step in -4..40 {
-    next = quantity.chance_at_least(quantity.mean().add(Fraction(step * step.abs(), 8))).at_most
-    expect not last.is_below(next) and not next.is_negative()
-    last = next
-  }
+test "a printed guarantee is rounded up" {
+  expect "{limit(:markov, 1, 3)}" == "at most 33.34% (Markov's bound)"
+  expect "{limit(:cantelli, 1, 1_000_000)}" == "at most 0.01% (Cantelli's bound)"
 }
 
-test "the guarantee is exact at the highest of three outcomes" (rows: Rows) {
-  both = build(rows, [])
-  highest = both.quantity.range.high else panic("a table has limits")
-  expect both.quantity.chance_at_least(highest).at_most == both.chances.get(highest)
-}
+// Which bound is used, and how tight it is.
 
 test "each bound is used where it's the tightest" {
   // These are the moments of an exponential with a mean of 1.
@@ -90,10 +87,23 @@ test "a quantity that doesn't vary reaches its mean, and nothing more" {
   expect fixed.chance_at_least(Fraction(2001, 1000)) == limit(:cantelli, 0)
 }
 
-test "a printed guarantee is rounded up" {
-  expect "{limit(:markov, 1, 3)}" == "at most 33.34% (Markov's bound)"
-  expect "{limit(:cantelli, 1, 1_000_000)}" == "at most 0.01% (Cantelli's bound)"
+test "the guarantee is exact at the highest of three outcomes" (rows: Rows) {
+  both = build(rows, [])
+  highest = both.quantity.range.high else panic("a table has limits")
+  expect both.quantity.chance_at_least(highest).at_most == both.chances.get(highest)
 }
+
+test "a further threshold never has a looser guarantee" (start: Rows, steps: Steps) {
+  quantity = build(start, steps).quantity
+  var last = Fraction(1)
+  for step in -4..40 {
+    next = quantity.chance_at_least(quantity.mean().add(Fraction(step * step.abs(), 8))).at_most
+    expect not last.is_below(next) and not next.is_negative()
+    last = next
+  }
+}
+
+// Quantities that are known to be whole.
 
 test "a count's threshold is rounded to the first whole number in its tail" {
   breakdowns = Quantity.poisson("breakdowns", Fraction(3, 10))
@@ -124,8 +134,6 @@ test "a threshold is only rounded for a quantity that's known to be whole" {
   expect halves.chance_at_least(Fraction(155, 100)) == limit(:markov, 30, 31)
 }
 
-type Tenths = Int where -300 <= it <= 300
-
 test "wholeness rounds a threshold into its tail, and changes nothing else" (
   start: Rows,
   steps: Steps,
@@ -140,6 +148,8 @@ test "wholeness rounds a threshold into its tail, and changes nothing else" (
   expect quantity.chance_at_least(threshold) == plain.chance_at_least(threshold.ceil())
   expect quantity.chance_at_most(threshold) == plain.chance_at_most(threshold.floor())
 }
+
+// Tails that leave out their threshold.
 
 test "more than a count's threshold starts at the next whole number" {
   breakdowns = Quantity.poisson("breakdowns", Fraction(3, 10))
@@ -165,23 +175,6 @@ test "a quantity that doesn't vary is never more or less than its mean" {
   half = Fraction(1, 2)
   expect Quantity.constant(half).chance_more_than(half) == limit(:out_of_range, 0)
   expect Quantity.constant(half).chance_less_than(half) == limit(:out_of_range, 0)
-}
-
-test "the real chance of passing a threshold is never above its guarantee" (
-  start: Rows,
-  steps: Steps,
-  descriptions: Descriptions,
-  pick: u16,
-) {
-  both = build(start, steps, descriptions[..each(0, 4)])
-  values = both.chances.keys()
-  for nudge in [Fraction(-1, 1000), Fraction(0), Fraction(1, 1000)] {
-    threshold = values[Int(pick) % values.size].add(nudge)
-    above = average(both.chances, x => one_if(threshold.is_below(x)))
-    below = average(both.chances, x => one_if(x.is_below(threshold)))
-    expect not both.quantity.chance_more_than(threshold).at_most.is_below(above)
-    expect not both.quantity.chance_less_than(threshold).at_most.is_below(below)
-  }
 }
 
 test "leaving out a threshold changes its guarantee only where that's known to matter" (

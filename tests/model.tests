@@ -236,6 +236,10 @@ pub fn average(chances: Table, of: fn(Fraction) -> Fraction) -> Fraction {
   total
 }
 
+pub fn chance_that(chances: Table, holds: fn(Fraction) -> Bool) -> Fraction {
+  average(chances, x => Fraction(if holds(x) { 1 } else { 0 }))
+}
+
 // The averages of the first four powers.
 pub fn powers_of(chances: Table) -> List<Fraction> {
   [
