@@ -5,7 +5,6 @@ import ./model { Descriptions, Rows, Steps, build, chance_that }
 import ./samples { coin }
 
 type Quarters = Int where 1 <= it <= 120
-
 type Tenths = Int where -300 <= it <= 300
 
 fn limit(bound: Bound, top: Int, bottom: Int = 1) -> Guarantee {
