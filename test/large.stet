@@ -1,25 +1,63 @@
-// Runs large models through the package, and checks their exact answers.
+// Runs large models through the package, and checks their exact answers and their times. Each model
+// is a function that returns whether its answers are right.
 
-import moments { Fraction, Outcome, Quantity }
+import moments { Fraction, Outcome, Problem, Quantity }
+import ./timing { Timer, TooSlow }
 import /tests/samples { coin, either, fair, job_size, power }
 
 const size = 100_000
 
-data WrongAnswer { model: Text }
+// How long a model may take.
+type Allowance = like_one_sum | long_fractions | at_once | untimed
 
-data TooSlow { model: Text, terms: Int, limit: Duration }
+// Most limits are measured in the time of one long sum, so that they suit any machine.
+type Suite { sum_time: Duration }
 
-fn check(model: Str, is_right: fn() -> Bool fails moments.Problem | TooSlow) {
-  start = Clock.monotonic()
-  if not is_right() { fail WrongAnswer { model } }
-  Console.print("{model}: {Clock.monotonic() - start}")
+fn Suite.limit(self, allowance: Allowance) -> Duration {
+  match allowance {
+    // Time that grew with the square of the size would be hundreds of times the sum's.
+    :like_one_sum => @sum_time * 20
+    // Fractions with thousands of digits take up to three times as long as the sum.
+    :long_fractions => @sum_time * 8
+    :at_once => 500ms
+    :untimed => forever
+  }
 }
 
-fn long_sum() -> Bool {
-  var total = Quantity.constant(Fraction(0))
-  for i in 0..size { total = total.add(coin("coin {i}")) }
+fn Suite.check(
+  self,
+  model: Str,
+  allowance: Allowance,
+  is_right: fn(Timer) -> Bool fails Problem | TooSlow,
+) {
+  _ = timing.run(model, @limit(allowance), is_right)
+}
 
-  total.variance() == Fraction(size, 4) and total.breakdown().inputs.size == size
+fn main() {
+  sum_time = timing.run("a long sum", forever, timer => joined_by([:total_plus], timer))
+  suite = Suite { sum_time }
+
+  for join in Join.all {
+    suite.check("a sum by {join}", :like_one_sum, timer => joined_by([join], timer))
+  }
+
+  suite.check("a sum by every join", :like_one_sum, timer => joined_by(Join.all, timer))
+  suite.check("named subtotals", :like_one_sum, named_subtotals)
+  suite.check("teams in a list", :like_one_sum, teams_in_a_list)
+  suite.check("copied totals", :like_one_sum, timer => copied_totals(timer, is_named: false))
+  suite.check("copied named totals", :like_one_sum, timer => copied_totals(timer, is_named: true))
+
+  for shrink in Shrink.all {
+    suite.check("a total that's {shrink}", :long_fractions, timer => shrunk_by(shrink, timer))
+  }
+
+  suite.check("daily takings", :long_fractions, daily_takings)
+  suite.check("parts that all work", :long_fractions, all_parts_work)
+
+  suite.check("a long table", :untimed, _ => long_table())
+  suite.check("a long product", :untimed, _ => long_product())
+  suite.check("unlike fractions", :untimed, _ => unlike_fractions())
+  suite.check("a tiny risk", :at_once, _ => tiny_risk())
 }
 
 // The ways to join a new term to a running total.
@@ -34,12 +72,10 @@ fn joined(join: Join, take total: Quantity, take term: Quantity) -> Quantity {
   }
 }
 
-// Makes the long sum by these joins in turn, and gives up if that takes longer than the limit.
-fn joined_by(joins: [Join], limit: Duration) -> Bool {
-  start = Clock.monotonic()
+// Adds up coins, by these joins in turn.
+fn joined_by(joins: [Join], timer: Timer) -> Bool {
   var total = Quantity.constant(Fraction(0))
-  for i in 0..size {
-    if Clock.monotonic() - start > limit { fail TooSlow { model: "{joins}", terms: i, limit } }
+  for i in timer.steps(size) {
     total = joined(joins[i % joins.size], total, coin("coin {i}"))
   }
 
@@ -47,11 +83,9 @@ fn joined_by(joins: [Join], limit: Duration) -> Bool {
 }
 
 // Names each term and each subtotal, so the total has one line and ever more sources behind it.
-fn named_subtotals(limit: Duration) -> Bool {
-  start = Clock.monotonic()
+fn named_subtotals(timer: Timer) -> Bool {
   var total = Quantity.constant(Fraction(0))
-  for i in 0..size {
-    if Clock.monotonic() - start > limit { fail TooSlow { model: "subtotals", terms: i, limit } }
+  for i in timer.steps(size) {
     term = coin("coin {i}").named("team {i}")
     sum = if i % 2 == 0 { total.add(term) } else { term.add(total) }
     total = sum.named("subtotal {i}")
@@ -61,12 +95,9 @@ fn named_subtotals(limit: Duration) -> Bool {
   line.variance == Fraction(size, 4) and total.depends_on("coin 0")
 }
 
-fn teams_in_a_list(limit: Duration) -> Bool {
-  start = Clock.monotonic()
+fn teams_in_a_list(timer: Timer) -> Bool {
   var teams = List.filled(2, Quantity.constant(Fraction(0)))
-  for i in 0..size {
-    if Clock.monotonic() - start > limit { fail TooSlow { model: "teams", terms: i, limit } }
-
+  for i in timer.steps(size) {
     // allow(repeated-copy): This is how a user would write it, so the copy has to be cheap.
     teams[i % 2] = teams[i % 2].add(job_size("job {i}"))
   }
@@ -80,11 +111,9 @@ fn teams_in_a_list(limit: Duration) -> Bool {
 
 // Makes the long sum while the old total is still in a map, so that it can't be moved. Wherever a
 // caller keeps a total, that's the most that it can cost.
-fn copied_totals(is_named: Bool, limit: Duration) -> Bool {
-  start = Clock.monotonic()
+fn copied_totals(timer: Timer, is_named: Bool) -> Bool {
   var totals = Map<Text, Quantity>()
-  for i in 0..size {
-    if Clock.monotonic() - start > limit { fail TooSlow { model: "copies", terms: i, limit } }
+  for i in timer.steps(size) {
     total = copy totals.get("total") else Quantity.constant(Fraction(0))
     sum = joined(Join.all[i % Join.all.size], total, coin("coin {i}"))
     totals["total"] = if is_named { sum.named("subtotal {i}") } else { sum }
@@ -120,12 +149,10 @@ fn series(ratio: Fraction, terms: Size) -> Fraction {
 }
 
 // Two years of daily takings that earn interest, so every day's line changes every day.
-fn daily_takings(limit: Duration) -> Bool {
+fn daily_takings(timer: Timer) -> Bool {
   (days, rate) = (730, Fraction(10_001, 10_000))
-  start = Clock.monotonic()
   var total = Quantity.constant(Fraction(0))
-  for i in 0..days {
-    if Clock.monotonic() - start > limit { fail TooSlow { model: "takings", terms: i, limit } }
+  for i in timer.steps(days) {
     total = total.add(fair("day {i}", Fraction(100), Fraction(200))).scaled(rate)
   }
 
@@ -145,14 +172,10 @@ fn works(name: Str) -> Quantity {
   ])
 }
 
-fn all_parts_work(limit: Duration) -> Bool {
+fn all_parts_work(timer: Timer) -> Bool {
   parts = 500
-  start = Clock.monotonic()
   var total = Quantity.constant(Fraction(1))
-  for i in 0..parts {
-    if Clock.monotonic() - start > limit { fail TooSlow { model: "parts", terms: i, limit } }
-    total = total.mul(works("part {i}"))
-  }
+  for i in timer.steps(parts) { total = total.mul(works("part {i}")) }
 
   (mean, lines) = (power(Fraction(99_999, 100_000), parts), total.breakdown().inputs)
   total.mean() == mean
@@ -165,12 +188,10 @@ fn all_parts_work(limit: Duration) -> Bool {
 type Shrink = scaled | total_times | times_total | thinned | repeated | mixed
 
 // Adds a coin and then shrinks the total by one part in 100,000 on average, over and over.
-fn shrunk_by(shrink: Shrink, limit: Duration) -> Bool {
+fn shrunk_by(shrink: Shrink, timer: Timer) -> Bool {
   (steps, kept) = (400, Fraction(99_999, 100_000))
-  start = Clock.monotonic()
   var total = Quantity.constant(Fraction(0))
-  for i in 0..steps {
-    if Clock.monotonic() - start > limit { fail TooSlow { model: "{shrink}", terms: i, limit } }
+  for i in timer.steps(steps) {
     sum = total.add(fair("coin {i}", Fraction(0), Fraction(2)))
     total = match shrink {
       :scaled => sum.scaled(kept)
@@ -200,43 +221,13 @@ fn unlike_fractions() -> Bool {
 // Plans README.md's day, and checks that one step less isn't guaranteed.
 fn tiny_risk() -> Bool {
   risk = Fraction(1, 1_000_000_000_000_000).squared()
-  (step, limit) = (Fraction(1, 1_000_000_000), 500ms)
+  step = Fraction(1, 1_000_000_000)
   day = samples.day()
-  start = Clock.monotonic()
   capacity = day.safe_capacity(risk, step)
   floor = day.safe_floor(risk, step)
   overtime = day.average_overtime(capacity.value, step)
-  if Clock.monotonic() - start > limit { fail TooSlow { model: "a tiny risk", terms: 1, limit } }
   not risk.is_below(capacity.guarantee.at_most)
     and risk.is_below(day.chance_more_than(capacity.value.sub(step)).at_most)
     and floor.value.is_zero()
     and overtime.at_most == step
-}
-
-fn main() {
-  start = Clock.monotonic()
-  check("a long sum", long_sum)
-  sum_time = Clock.monotonic() - start
-
-  // Time that grew with the square of the size would be hundreds of times that sum's.
-  limit = sum_time * 20
-  for join in Join.all { check("a sum by {join}", () => joined_by([join], limit)) }
-  check("a sum by every join", () => joined_by(Join.all, limit))
-  check("named subtotals", () => named_subtotals(limit))
-  check("teams in a list", () => teams_in_a_list(limit))
-  check("copied totals", () => copied_totals(is_named: false, limit: limit))
-  check("copied named totals", () => copied_totals(is_named: true, limit: limit))
-
-  // These have fractions with thousands of digits, and take up to three times as long as that sum.
-  for shrink in Shrink.all {
-    check("a total that's {shrink}", () => shrunk_by(shrink, sum_time * 8))
-  }
-
-  check("daily takings", () => daily_takings(sum_time * 8))
-  check("parts that all work", () => all_parts_work(sum_time * 8))
-
-  check("a long table", long_table)
-  check("a long product", long_product)
-  check("unlike fractions", unlike_fractions)
-  check("a tiny risk", tiny_risk)
 }
