@@ -1,8 +1,9 @@
-// A map from names that's cheap to copy, since its copies share most of their entries. Stet copies
-// a running total that's kept in a list or a map, each time that it's added to.
+// A map from names, and a set of them, that are cheap to copy, since copies share most of their
+// entries. Stet copies a running total that's kept in a list or a map, each time that it's added
+// to.
 
-// Fewer entries than this are quick to copy. They aren't frozen, so a caller's `const` can hold
-// them.
+// Fewer entries than this are quick to copy. They aren't frozen, since Stet refuses a `const` that
+// holds a `Frozen`. README.md gives callers this limit.
 const smallest_layer = 256
 
 // Where layers have the same name, the newest one's value counts.
@@ -41,9 +42,8 @@ internal fn LayeredMap.put(edit self, name: Str, take value: V) {
 // Returns the entries, in the order that their names were first put.
 internal fn LayeredMap.to_map(self) -> Map<Text, V> {
   claim every name: Text { identical(result.get(name), @lookup(name)) }
-  claim if @has_one_entry() { result.size == 1 }
 
-  if @frozen.is_empty() { return @newest }
+  if @frozen.is_empty() { return @newest }  // This copies the map without hashing it again.
   var all = Map<Text, V>()
   for at, layer in @frozen {
     invariant every name: Text { identical(all.get(name), lookup_in(@frozen[..at], name)) }
@@ -54,12 +54,34 @@ internal fn LayeredMap.to_map(self) -> Map<Text, V> {
   covered(all, @newest)
 }
 
-// Lets later copies share the entries so far. Layers of like size are merged, so in all, an entry
-// moves about once for each time that the map doubles.
-internal fn LayeredMap.freeze(edit self, smallest: Size = smallest_layer) {
+// Returns the names, in the order that they were put. One that's in several layers is repeated.
+internal fn LayeredMap.names(self) -> List<Text> {
+  claim every name: Text { result.has(name) == (@lookup(name) is not none) }
+
+  var names = List<Text>()
+  for at, layer in @frozen {
+    invariant every name: Text {
+      names.has(name) == (lookup_in(@frozen[..at], name) is not none)
+    }
+
+    names.append(layer.keys())
+  }
+
+  names + @newest.keys()
+}
+
+// Lets later copies share the entries so far, unless few are new.
+internal fn LayeredMap.freeze(edit self) {
   claim every name: Text { identical(@lookup(name), (old self).lookup(name)) }
 
-  if @newest.size < smallest { return }
+  if @newest.size >= smallest_layer { @add_layer() }
+}
+
+// Layers of like size are merged, so in all, an entry moves about once for each time that the map
+// doubles.
+fn LayeredMap.add_layer(edit self) {
+  claim every name: Text { identical(@lookup(name), (old self).lookup(name)) }
+
   while @frozen.last() is some(last) and last.size < 2 * @newest.size {
     decreases @frozen.size
 
@@ -78,13 +100,46 @@ fn covered<V: Copy + Owned>(take older: Map<Text, V>, newer: Map<Text, V>) -> Ma
   older
 }
 
+// A set is a map with nothing for its values, so that the layers are only written once.
+internal type LayeredSet { entries: LayeredMap<()> = LayeredMap() }
+
+internal fn LayeredSet.new() -> LayeredSet {
+  claim every name: Text { not result.has(name) }
+
+  LayeredSet {}
+}
+
+internal fn LayeredSet.has(self, name: Str) -> Bool {
+  claim result == (@entries.lookup(name) is not none)
+
+  @entries.get(name) is not none
+}
+
+internal fn LayeredSet.size(self) -> Size { @entries.size }
+
+internal fn LayeredSet.names(self) -> List<Text> {
+  claim every name: Text { result.has(name) == @has(name) }
+
+  @entries.names()
+}
+
+internal fn LayeredSet.add_all(edit self, names: [Text]) {
+  claim every name: Text { @has(name) == ((old self).has(name) or names.has(name)) }
+
+  for name in names { @entries.put(name, ()) }
+}
+
+internal fn LayeredSet.freeze(edit self) {
+  claim every name: Text { @has(name) == (old self).has(name) }
+
+  @entries.freeze()
+}
+
 // The claims are written in terms of these definitions.
 
 internal spec fn LayeredMap.lookup(self, name: Text) -> V? {
   @newest.get(name) else lookup_in(@frozen, name)
 }
-
-internal spec fn LayeredMap.has_one_entry(self) -> Bool { @frozen.size == 0 and @newest.size == 1 }
 
 spec fn lookup_in<V: Copy + Owned>(layers: [Frozen<Map<Text, V>>], name: Text) -> V? {
   last = layers.last() else return none

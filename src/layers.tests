@@ -1,5 +1,5 @@
 // There are few names, so that one is often put again after it's been frozen.
-type Step = put_run(u8, Run) | freeze | keep_copy
+type Step = put_run(u8, Run) | add_layer | keep_copy
 type Run = Int where 1 <= it <= 40
 type Steps = List<Step> where it.size <= 30
 
@@ -12,7 +12,7 @@ test "a layered map and its copies agree with plain maps, in order too" (steps: 
         layered.put("{number}", at)
         plain["{number}"] = at
       }
-      :freeze => layered.freeze(16)
+      :add_layer => layered.add_layer()
       :keep_copy => kept.push((copy layered, copy plain))
     }
   }
@@ -20,17 +20,18 @@ test "a layered map and its copies agree with plain maps, in order too" (steps: 
   kept.push((layered, plain))
   for (found, expected) in kept {
     expect found.size == expected.size and found.to_map().entry_list() == expected.entry_list()
+    expect Set.of(found.names()).keys() == expected.keys()
     for number in 0..300 { expect found.get("{number}") == expected.get("{number}") }
   }
 }
 
 test "freezing leaves little to copy" {
-  batch = each(1, 7, 100)
+  batch = each(1, 7, 100, 1600)
   var layered = LayeredMap<Int>()
-  for number in 1..=2000 {
+  for number in 1..=32_000 {
     layered.put("{number}", number)
     if number % batch != 0 { continue }
-    layered.freeze(16)
-    expect layered.newest.size < 16 and layered.frozen.size <= 7
+    layered.freeze()
+    expect layered.newest.size < 256 and layered.frozen.size <= 7
   }
 }

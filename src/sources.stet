@@ -1,21 +1,23 @@
 // The named inputs that a quantity depends on, and the variance that each causes by itself.
+//
+// A sum or a name changes only a few of a long total's inputs, so `merged` and `named` freeze the
+// rest, and the next copy of the total is cheap. A product, a random sum or a mixture rescales
+// every part, which costs more than a copy, so freezing would save it nothing. It would also stop a
+// caller's `const` from holding the result.
 
 import ./fraction { Fraction }
-import ./layers { LayeredMap }
+import ./layers { LayeredMap, LayeredSet }
 
 internal type Sources {
   // An input stays here even if its part is 0, since the quantity can still depend on it.
   parts: LayeredMap<Fraction> = LayeredMap(),
   // The inputs inside a quantity that was named. Their variance is in that name's part, but the
   // quantity still depends on them. One may have a part too, as from another branch of a mixture.
-  hidden: LayeredMap<Hidden> = LayeredMap(),
+  hidden: LayeredSet = LayeredSet(),
 }
   claim every name: Text {
     if @parts.lookup(name) is some(part) { part.top() >= 0 }
   }
-
-// A hidden input has only its name.
-type Hidden {}
 
 internal fn Sources.empty() -> Sources {
   claim every name: Text { not result.has(name) }
@@ -24,9 +26,9 @@ internal fn Sources.empty() -> Sources {
 }
 
 internal fn Sources.has(self, name: Str) -> Bool {
-  claim result == (@parts.lookup(name) is not none or @hidden.lookup(name) is not none)
+  claim result == (@parts.lookup(name) is not none or @hidden.has(name))
 
-  @parts.get(name) is not none or @hidden.get(name) is not none
+  @parts.get(name) is not none or @hidden.has(name)
 }
 
 // Returns each part, by its input's name.
@@ -36,11 +38,25 @@ internal fn Sources.all_parts(self) -> Map<Text, Fraction> {
     if @has_one_part(name, part) { result.size == 1 and result.get(name) == part }
   }
 
-  @parts.to_map()
+  parts = @parts.to_map()
+
+  // A larger map would have two different names.
+  prove if parts.size > 1 {
+    parts.keys()[0] != parts.keys()[1] and parts.has(parts.keys()[0]) and parts.has(parts.keys()[1])
+  }
+
+  parts
+}
+
+// Those with a part come first, so a refusal mentions one of them if it can.
+fn Sources.names(self) -> List<Text> {
+  claim every name: Text { result.has(name) == @has(name) }
+
+  @parts.names() + @hidden.names()
 }
 
 // How many names it takes to walk the inputs.
-fn Sources.size(self) -> Int { @parts.size + @hidden.size }
+fn Sources.size(self) -> Int { @parts.size + @hidden.size() }
 
 // Returns the name of an input that both have.
 internal fn Sources.shared_with(self, other: Sources) -> Text? {
@@ -50,13 +66,12 @@ internal fn Sources.shared_with(self, other: Sources) -> Text? {
   }
 
   // Either may be a running total, so only the smaller is walked.
-  fewer = if @size() < other.size() { self } else { other }
-  for name, _ in fewer.parts.to_map() {
-    if @has(name) and other.has(name) { return name }
-  }
+  if @size() < other.size() { @first_also_in(other) } else { other.first_also_in(self) }
+}
 
-  for name, _ in fewer.hidden.to_map() {
-    if @has(name) and other.has(name) { return name }
+fn Sources.first_also_in(self, other: Sources) -> Text? {
+  for name in @names() {
+    if other.has(name) { return name }
   }
 
   none
@@ -83,11 +98,10 @@ internal fn Sources.add_all(edit self, other: Sources, factor: Fraction) {
     @add(name, part.mul(factor))
   }
 
-  hide(edit @hidden, other.hidden.to_map())
+  @hidden.add_all(other.hidden.names())
 }
 
 // Returns the inputs of both. The smaller goes into the larger, so that a running total is cheap.
-// Freezing keeps it so if the total is copied.
 internal fn Sources.merged(take self, take other: Sources) -> Sources {
   claim every name: Text {
     result.has(name) == ((old self).has(name) or (old other).has(name))
@@ -107,7 +121,7 @@ internal fn Sources.named(take self, name: Str, variance: Fraction) -> Sources {
   claim result.has_one_part(name, variance)
 
   var hidden = take @hidden
-  hide(edit hidden, @parts.to_map())
+  hidden.add_all(@parts.names())
   hidden.freeze()
 
   var sources = Sources { hidden }
@@ -115,14 +129,11 @@ internal fn Sources.named(take self, name: Str, variance: Fraction) -> Sources {
   sources
 }
 
-fn hide<V: Owned>(edit hidden: LayeredMap<Hidden>, inputs: Map<Text, V>) {
-  claim every name: Text {
-    (hidden.lookup(name) is none) == ((old hidden).lookup(name) is none and not inputs.has(name))
-  }
+// The claims are written in terms of this definition.
 
-  for name, _ in inputs { hidden.put(name, Hidden {}) }
-}
-
+// Whether this name has this part, and no other has one.
 internal spec fn Sources.has_one_part(self, name: Text, part: Fraction) -> Bool {
-  @parts.has_one_entry() and @parts.lookup(name) == part
+  @parts.lookup(name) == part and every other: Text {
+    if other != name { @parts.lookup(other) is none }
+  }
 }

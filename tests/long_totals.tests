@@ -59,3 +59,11 @@ const many_ones = named_ones(255)
 test "a const can hold a quantity with 255 sources" {
   expect many_ones.breakdown().inputs.size == 255
 }
+
+const one_more = many_ones.mul(Quantity.constant(Fraction(1)).named("factor")) catch _ {
+  panic("the names differ")
+}
+
+test "a product freezes nothing, so a const can hold one with more" {
+  expect one_more.breakdown().inputs.size == 256
+}
