@@ -3,7 +3,7 @@
 
 part proofs/variances
 
-import ./fraction { Fraction, restate }
+import ./fraction { Fraction, restate, signs_agree }
 import ./powers
 import ./problem { Problem }
 import ./proofs/lemmas/order
@@ -84,6 +84,25 @@ internal fn mixture(components: [Component]) -> Moments {
 
 fn add_weighted(total: Fraction?, chance: Fraction, term: Fraction?) -> Fraction? {
   (try total).add(chance.mul(try term))
+}
+
+// The variance between the components' means, which is what the mixture's choice contributes. It's
+// all that isn't within the components.
+internal fn variance_between(components: [Component], mixed: Moments) -> Fraction {
+  proved require mixed.variance.equals(variance_of_mixture(components))
+  claim result.top() >= 0
+
+  var within = Fraction(0)
+  for at, Component { chance, moments } in components {
+    invariant within.equals(variance_within(components[..at]))
+
+    within = within.add(chance.mul(moments.variance))
+  }
+
+  between = mixed.variance.sub(within)
+  proof within_is_a_part(within, mixed.variance, components)
+  proof signs_agree(between, mixed.variance.value().minus(within.value()))
+  between
 }
 
 // The sum of `count` independent draws of `term`. Its cumulant generating function is the count's,

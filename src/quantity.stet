@@ -384,13 +384,35 @@ pub fn Quantity.mixture(name: Str, branches: [Branch]) -> Quantity fails Problem
   var sources = sources_of(branches)
   if sources.has(name) { fail Problem.shared_source(name) }
 
-  // A branch that never happens mustn't widen the range, or make a moment unknown.
-  var components = List<formulas.Component>(), range: Range? = none, within = Fraction(0)
+  components = possible_components(branches)
+  moments = formulas.mixture(components)
+  sources.add(name, formulas.variance_between(components, moments))
+  range = range_of(branches) else panic("chances that add up to 1 aren't all 0")
+  Quantity { moments, range, sources }
+}
+
+// A branch that never happens is left out, so that it can't make a moment unknown.
+fn possible_components(branches: [Branch]) -> List<formulas.Component> {
+  proved require every branch in branches { branch.chance.top() >= 0 }
+  claim result == components_of(branches)
+
+  var components = List<formulas.Component>()
   for at, Branch { quantity, chance } in branches {
     invariant components == components_of(branches[..at])
 
-    // This is what the choice doesn't cause.
-    invariant within.equals(formulas.variance_within(components))
+    if chance.is_zero() { continue }
+    components.push(formulas.Component { chance, moments: quantity.moments })
+  }
+
+  components
+}
+
+// Joins the ranges of the branches that can happen, or returns none if no branch can.
+fn range_of(branches: [Branch]) -> Range? {
+  claim if result is some(range) { holds_branches(range, branches) }
+
+  var range: Range? = none
+  for at, Branch { quantity, chance } in branches {
     invariant if range is some(so_far) {
       holds_branches(so_far, branches[..at])
     } else {
@@ -398,16 +420,10 @@ pub fn Quantity.mixture(name: Str, branches: [Branch]) -> Quantity fails Problem
     }
 
     if chance.is_zero() { continue }
-    components.push(formulas.Component { chance, moments: quantity.moments })
     range = range?.union(quantity.range) else quantity.range
-    within = within.add(chance.mul(quantity.variance()))
   }
 
-  // The choice causes the variance that isn't within the branches.
-  moments = formulas.mixture(components)
-  proof formulas.within_is_a_part(within, moments.variance, components)
-  sources.add(name, moments.variance.sub(within))
-  Quantity { moments, range: range else panic("chances that add up to 1 aren't all 0"), sources }
+  range
 }
 
 fn sources_of(branches: [Branch]) -> Sources {

@@ -29,7 +29,7 @@ proof fn multiples_agree(x: Rational, j: Int, y: Rational, k: Int, top: Int, bot
 }
 
 // The average of the components' own variances.
-internal spec fn variance_within(components: [Component]) -> Rational {
+spec fn variance_within(components: [Component]) -> Rational {
   Component { chance, moments } = components.last() else return whole(0)
   variance_within(components[..components.size - 1])
     .plus(chance.value().times(moments.variance.value()))
@@ -58,7 +58,7 @@ proof fn spread_covers_within(components: [Component], center: Rational) {
 proof fn square_adds(x: Rational, y: Rational) { claim x.is_at_most(x.plus(y.squared())) }
 
 // So what a mixture's choice contributes isn't negative.
-internal proof fn within_is_a_part(within: Fraction, variance: Fraction, components: [Component]) {
+proof fn within_is_a_part(within: Fraction, variance: Fraction, components: [Component]) {
   require within.equals(variance_within(components)),
     variance.equals(variance_of_mixture(components))
   claim within.is_at_most(variance)

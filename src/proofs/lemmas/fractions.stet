@@ -55,7 +55,7 @@ proof fn product_equals(product: Fraction, a: Fraction, b: Fraction, x: Rational
   products_agree(a.value(), b.value(), x, y)
 }
 
-proof fn signs_agree(a: Fraction, x: Rational) {
+internal proof fn signs_agree(a: Fraction, x: Rational) {
   require a.equals(x)
 
   about a.equals(x)
