@@ -25,28 +25,45 @@ fn fourth_of_sum(a: Moments, b: Moments) -> Fraction? {
   (try a.fourth).add(try b.fourth).add(a.variance.mul(b.variance).times(6))
 }
 
-// Each power of a product averages to the product of the two averages.
+// A fixed factor scales each distance from the mean, and so each central moment by its own power.
+internal fn scaled(moments: Moments, factor: Fraction) -> Moments {
+  claim result.mean.is_product(moments.mean, factor)
+  claim result.variance.equals(moments.variance.value().times(factor.value().squared()))
+  claim result.knows_just(moments.known())
+
+  square = factor.squared()
+  assemble(
+    moments.mean.mul(factor),
+    moments.variance.mul(square),
+    moments.third?.mul(square.mul(factor)),
+    moments.fourth?.mul(square.squared()),
+  )
+}
+
 internal fn product(a: Moments, b: Moments) -> Moments {
   claim result.mean.is_product(a.mean, b.mean)
-  claim result.variance.equals(variance_of_product(a, b))
+  claim result.variance.equals(variance_of_product(a, b)) by {
+    product_variance_holds(
+      result.variance,
+      a.mean.value().squared(),
+      a.variance.value(),
+      b.mean.value().squared(),
+      b.variance.value(),
+    )
+  }
+
   claim result.knows_just(min(a.known(), b.known()))
 
+  // Scaling saves moving the other factor's moments to 0 and back, which is slow if they're long.
+  if b.variance.is_zero() { return scaled(a, b.mean) }
+  if a.variance.is_zero() { return scaled(b, a.mean) }
+
+  // Each power of a product averages to the product of the two averages.
   mean = a.mean.mul(b.mean)
   variance = a.variance.mul(b.mean.squared().add(b.variance)).add(b.variance.mul(a.mean.squared()))
-  proof product_variance_holds(
-    variance,
-    a.mean.value().squared(),
-    a.variance.value(),
-    b.mean.value().squared(),
-    b.variance.value(),
-  )
-
-  // A fixed factor just scales the other's distances from its mean. That saves moving its moments
-  // to 0 and back, which is slow if they're long.
-  of_a = a.about(if b.variance.is_zero() { a.mean } else { Fraction(0) })
-  of_b = b.about(if a.variance.is_zero() { b.mean } else { Fraction(0) })
-  averages = List.filled_by(min(of_a.size, of_b.size), k => of_a[k].mul(of_b[k]))
-  central = powers.about(averages, averages[1])
+  of_a = a.about(Fraction(0))
+  of_b = b.about(Fraction(0))
+  central = powers.about(List.filled_by(min(of_a.size, of_b.size), k => of_a[k].mul(of_b[k])), mean)
   assemble(mean, variance, central.get(3), central.get(4))
 }
 

@@ -278,7 +278,14 @@ pub fn Quantity.mul(self, other: Quantity) -> Quantity fails Problem {
   }
 
   refuse_shared(@sources, other.sources)
-  @independent_product(other)
+  var sources = Sources.empty()
+  sources.add_all(@sources, other.mean().squared())
+  sources.add_all(other.sources, @mean().squared())
+  Quantity {
+    moments: formulas.product(@moments, other.moments),
+    range: @range.product(other.range),
+    sources,
+  }
 }
 
 // The quantity times a fixed number. To add a value to itself, scale it by 2.
@@ -291,32 +298,11 @@ pub fn Quantity.scaled(self, factor: Fraction) -> Quantity {
     if @range.holds(x) { result.range.holds(x.times(factor.value())) }
   }
 
-  fixed = Quantity.constant(factor)
-  product = @independent_product(fixed)
-  proof restate(
-    product.variance(),
-    formulas.variance_of_product(@moments, fixed.moments),
-    @variance().value().times(factor.value().squared()),
-  )
-  product
-}
-
-fn Quantity.independent_product(self, other: Quantity) -> Quantity {
-  proved require are_independent(self, other)
-  claim result.has_sources_of(self, other)
-  claim result.knows_what_both_do(self, other)
-  claim result.mean().is_product(@mean(), other.mean())
-  claim result.variance().equals(formulas.variance_of_product(@moments, other.moments))
-  claim every x: Rational, y: Rational {
-    if @range.holds(x) and other.range.holds(y) { result.range.holds(x.times(y)) }
-  }
-
   var sources = Sources.empty()
-  sources.add_all(@sources, other.mean().squared())
-  sources.add_all(other.sources, @mean().squared())
+  sources.add_all(@sources, factor.squared())
   Quantity {
-    moments: formulas.product(@moments, other.moments),
-    range: @range.product(other.range),
+    moments: formulas.scaled(@moments, factor),
+    range: @range.product(Range.only(factor)),
     sources,
   }
 }

@@ -15,6 +15,8 @@ pub type Moments {
   claim @variance.top() >= 0
   // `about` would take a fourth moment for the third if that were missing.
   claim if @fourth is not none { @third is not none }
+  // A quantity that doesn't vary has every moment, so as a factor it loses none of the other's.
+  claim if @variance.top() == 0 { @fourth is not none }
 
 pub Moments is Equal
 

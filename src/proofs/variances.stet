@@ -13,14 +13,20 @@ proof fn product_variance_holds(
   spec worked = v.times(n.plus(w)).plus(w.times(m))
   spec claimed = v.plus(m).times(w.plus(n)).minus(m.times(n))
 
+  // These are the three ways that `product` can take.
   require variance.equals(worked)
+    or (w.top == 0 and variance.equals(v.times(n)))
+    or (v.top == 0 and variance.equals(w.times(m)))
 
   claim variance.equals(claimed)
 
+  if w.top == 0 and variance.equals(v.times(n)) { restate(variance, v.times(n), worked) }
+  if v.top == 0 and variance.equals(w.times(m)) { restate(variance, w.times(m), worked) }
   top = (v.top * m.bottom + m.top * v.bottom) * (w.top * n.bottom + n.top * w.bottom)
     - m.top * n.top * v.bottom * w.bottom
   bottom = m.bottom * v.bottom * n.bottom * w.bottom
   multiples_agree(worked, w.bottom, claimed, m.bottom * n.bottom, top, bottom)
+  restate(variance, worked, claimed)
 }
 
 proof fn multiples_agree(x: Rational, j: Int, y: Rational, k: Int, top: Int, bottom: Int) {
