@@ -1,5 +1,6 @@
 // Smooth curves with a mean of 0 and a variance of 1, in floating point. A curve's *score* for a
-// tail is the point that has that chance above it.
+// tail is the point that has that chance above it. percentiles/choosing.stet says which curve is
+// used.
 
 // Below this skewness, a gamma curve is so close to normal that a cubic corrects the difference.
 const slight_skewness = 0.05
@@ -17,9 +18,6 @@ const faint_skewness = 1e-20
 
 // No tail that a float can hold has a normal score outside this.
 const normal_reach = 40.0
-
-// Cornish and Fisher's correction overshoots for tails that are heavier than this.
-const most_excess_kurtosis = 3.0
 
 internal fn normal_score(tail: F64) -> F64 {
   if tail == 0.5 { return 0.0 }  // A search would end a rounding error away.
@@ -77,7 +75,7 @@ internal fn lognormal_score(tail: F64, skewness: F64) -> F64 {
 }
 
 // Cornish and Fisher's correction to a normal score, which is a cubic with these coefficients.
-fn cornish_fisher_cubic(skewness: F64, excess: F64) -> [F64; 4] {
+internal fn cornish_fisher_cubic(skewness: F64, excess: F64) -> [F64; 4] {
   square = skewness * skewness
   [
     -skewness / 6.0,
@@ -85,12 +83,6 @@ fn cornish_fisher_cubic(skewness: F64, excess: F64) -> [F64; 4] {
     skewness / 6.0,
     excess / 24.0 - square / 18.0,
   ]
-}
-
-// Whether the cubic always rises. Where it doesn't, a higher percentile could come out lower.
-internal fn suits_cornish_fisher(skewness: F64, excess: F64) -> Bool {
-  [_, linear, square, cube] = cornish_fisher_cubic(skewness, excess)
-  excess <= most_excess_kurtosis and cube > 0.0 and square * square < 3.0 * linear * cube
 }
 
 internal fn cornish_fisher_score(tail: F64, skewness: F64, excess: F64) -> F64 {

@@ -30,12 +30,6 @@ test "the two ways to find a gamma score agree where they meet" {
   expect gamma_score(tail, skewness).is_near(gamma_score(tail, skewness * 0.999999), 0.001)
 }
 
-test "Cornish and Fisher's correction is used only where it's sound" {
-  expect suits_cornish_fisher(0.0, 1.2) and suits_cornish_fisher(-1.0, 2.0)
-  expect not suits_cornish_fisher(0.0, -1.2) and not suits_cornish_fisher(1.0, 1.5)
-  expect not suits_cornish_fisher(0.0, 7.0)
-}
-
 test "Cornish and Fisher's correction matches its usual form" {
   (z, skewness, excess) = (normal_score(0.01), 0.5, 1.0)
   usual = z
@@ -43,15 +37,6 @@ test "Cornish and Fisher's correction matches its usual form" {
     + excess * (z * z * z - 3.0 * z) / 24.0
     - skewness * skewness * (2.0 * z * z * z - 5.0 * z) / 36.0
   expect cornish_fisher_score(0.01, skewness, excess).is_near(usual, 1e-12)
-}
-
-test "Cornish and Fisher's curve is used just where it always rises" {
-  (skewness, excess) = (F64(each(-7..=7)) / 5.0, F64(each(0..=15)) / 5.0 - 0.01)
-  cubic = cornish_fisher_cubic(skewness, excess)
-  rises = (List.filled_by(4001, i => F64(i - 2000) / 10.0)).all(
-    z => cubic[1] + 2.0 * cubic[2] * z + 3.0 * cubic[3] * z * z > 0.0
-  )
-  expect suits_cornish_fisher(skewness, excess) == rises
 }
 
 test "a slight skew moves a normal score by its first correction" {
