@@ -1,12 +1,9 @@
-// Exact fractions of any size.
+// Exact fractions of any size, and their arithmetic.
 
-part proofs/lemmas/fractions
+part fraction/text, fraction/floats, proofs/lemmas/fractions
 
 import big { Integer }
 import ./rational { Rational }
-
-// The significant bits of an F64.
-const float_bits = 53
 
 // A fraction is kept in its lowest terms, so `==` compares values.
 pub type Fraction { pub readonly numerator: Integer, pub readonly denominator: Integer }
@@ -45,9 +42,12 @@ fn divide_exactly(number: Integer, divisor: Integer) -> Integer {
   division.quotient
 }
 
-// Reducing a result takes time in the square of its length, so `add` and `mul` cancel before they
-// multiply (Knuth, "Seminumerical Algorithms", 4.5.1). For short fractions, that's the slower way.
-fn are_short(a: Fraction, b: Fraction) -> Bool {
+// Whether both denominators fit in an Int. If so, `add` and `mul` multiply first and reduce once,
+// which takes the fewest steps. If not, they cancel before they multiply (Knuth, "Seminumerical
+// Algorithms", 4.5.1), since the common divisor of two long numbers takes time in the square of
+// their length. Numerators don't count, because one division by a short denominator leaves only
+// short numbers, however long the numerator was.
+fn have_short_denominators(a: Fraction, b: Fraction) -> Bool {
   a.denominator.to_int() is not none and b.denominator.to_int() is not none
 }
 
@@ -55,7 +55,7 @@ pub fn Fraction.add(self, other: Fraction) -> Fraction {
   claim result.is_sum(self, other)
   claim if @top() >= 0 and other.top() >= 0 { result.top() >= 0 }
 
-  if are_short(self, other) {
+  if have_short_denominators(self, other) {
     return Fraction.of_integers(
       cross_sum(self, other, @denominator, other.denominator),
       @denominator.mul(other.denominator),
@@ -93,7 +93,7 @@ pub fn Fraction.mul(self, other: Fraction) -> Fraction {
   claim result.is_product(self, other)
   claim if @top() >= 0 and other.top() >= 0 { result.top() >= 0 }
 
-  if are_short(self, other) {
+  if have_short_denominators(self, other) {
     return Fraction.of_integers(
       @numerator.mul(other.numerator),
       @denominator.mul(other.denominator),
@@ -185,86 +185,6 @@ pub fn Fraction.min(self, other: Fraction) -> Fraction {
 
 pub fn Fraction.max(self, other: Fraction) -> Fraction {
   if @is_below(other) { other } else { self }
-}
-
-pub Fraction is Shown, FromText {
-  // Writes "3" or "-1/4".
-  fn text(self) -> Text {
-    if @is_whole() { "{@numerator}" } else { "{@numerator}/{@denominator}" }
-  }
-
-  fn read(text: Str) -> Fraction? { Fraction.parse(text) }
-
-  // A long product's moments can have more digits than text from outside may.
-  fn read_saved(text: Str) -> Fraction? { Fraction.parse(text, text.size) }
-}
-
-// Reads "3", "-1/4" or "0.35", exactly. Returns none for anything else, or for a number with more
-// digits than `max_digits`, since those take a long time to read.
-pub fn Fraction.parse(text: Str, max_digits: Size = big.max_decimal_digits) -> Fraction? {
-  if text.cut('/') is (top, some(bottom)) {
-    denominator = (try big.Nat.parse_decimal(bottom, max_digits)).to_integer()
-    if denominator.is_zero() { return none }
-    return Fraction.of_integers(try Integer.parse_decimal(top, max_digits), denominator)
-  }
-
-  (whole, after_point) = text.cut('.')
-  places = after_point else ""
-  if not places.bytes.all(byte => byte.is_digit()) { return none }
-  digits = try Integer.parse_decimal("{whole}{places}", max_digits)
-  Fraction.of_integers(digits, power_of_ten(places.size))
-}
-
-// Writes the fraction as a decimal, with this many digits after the point.
-pub fn Fraction.to_fixed(self, places: Size, rounding: Round = :half_even) -> Text {
-  scaled = @numerator.mul(power_of_ten(places))
-  rounded = scaled.div_rounded(@denominator, rounding) else panic("a denominator isn't 0")
-  sign = if rounded.negative { "-" } else { "" }
-  digits = rounded.magnitude.decimal().pad_start(places + 1, '0')
-  point = digits.size - places
-  if places == 0 { "{sign}{digits}" } else { "{sign}{digits[..point]}.{digits[point..]}" }
-}
-
-// Writes the fraction with no rounding: as "143.6" if its decimal ends, and otherwise as "431/3".
-internal fn Fraction.to_exact_text(self) -> Text {
-  // A decimal that ends has a place for each 2 or each 5 in the denominator, so this is enough.
-  places = @denominator.magnitude.bit_length()
-  if not @mul(Fraction.from_decimal(1, places)).is_whole() { return @text() }
-
-  digits = @to_fixed(places)
-  last = digits.bytes.find_last_where(byte => byte != '0') else panic("a decimal has a point")
-  digits[..last + 1].trim_suffix(".")
-}
-
-// Returns `digits` times ten to the `exponent`.
-internal fn Fraction.from_decimal(digits: Int, exponent: Int) -> Fraction {
-  Fraction.of_integers(
-    power_of_ten(max(exponent, 0)).mul_int(digits),
-    power_of_ten(max(-exponent, 0)),
-  )
-}
-
-fn power_of_ten(exponent: Size) -> Integer { Integer.from_int(10).pow(exponent) }
-
-// Returns the nearest F64, or none if that would be infinite.
-pub fn Fraction.to_float(self) -> F64? { @numerator.divide_to_float(@denominator) }
-
-// Returns the square root, or none if it's too large for an F64. The fraction itself needn't fit.
-internal fn Fraction.float_sqrt(self) -> F64? {
-  require not @is_negative()
-
-  // The root of n/d is that of n * d, over d. The shifts give it more bits than a float keeps.
-  root = @numerator.mul(@denominator).magnitude.shl(4 * float_bits).sqrt()
-  root.to_integer().divide_to_float(@denominator.shl(2 * float_bits))
-}
-
-// Returns the exact value of a float, or none for an infinity or NaN. The float 0.1 isn't quite a
-// tenth, so use `parse` for a number that a person wrote.
-pub fn Fraction.from_float(number: F64) -> Fraction? {
-  (mantissa, exponent) = number.frexp()
-  digits = try Integer.from_float(mantissa.ldexp(float_bits))
-  shift = exponent - float_bits
-  Fraction.of_integers(digits.shl(max(shift, 0)), Integer.from_int(1).shl(max(-shift, 0)))
 }
 
 // The claims are written in terms of these definitions, which use whole numbers of any size.

@@ -97,7 +97,7 @@ proof fn bottoms_agree(a: Fraction, b: Fraction, c: Fraction, d: Fraction) {
   require b.top() == -d.top(), b.denominator == d.denominator, c.add(d) returns _
   claim a.add(b).denominator == c.add(d).denominator
 
-  if are_short(a, b) {
+  if have_short_denominators(a, b) {
     sizes_agree(
       cross_sum(a, b, a.denominator, b.denominator),
       cross_sum(c, d, c.denominator, d.denominator),
