@@ -27,15 +27,17 @@
 - A mixture's choice contributes the variance between its branches' means, and each branch's inputs are weighted by its chance. An input that's in several branches gets one line, for just those where it isn't inside a named part.
 
 **Guarantees**
+- A guarantee comes from the range itself, Markov's bound, Cantelli's or the four-moment bound of Chebyshev, Markov and Stieltjes. Markov's needs an end of the range on the other side. The last needs a threshold that's far enough out, which is more than one standard deviation if there's no skew.
+- For a whole quantity, a threshold is first rounded to the nearest whole number in its tail, so 6/5 or more gets the guarantee for 2 or more.
 - If no bound gives less, a guarantee is 1. It's printed rounded up, so it can print as more than a risk that it meets.
 - For a whole quantity, "more than x" gets the guarantee for the least whole number above x, or more. For any other, it's 0, out of range, if x is the top of the range; else 0, by Cantelli's bound, if x is the mean and there's no variance; else the guarantee for x or more. "Less than" is the mirror image.
 
 **Plans**
 - A safe capacity or floor may be 0 or negative.
-- With g as the capacity minus the mean, the average overtime has three limits, whether or not the quantity is whole. The average idle time has the same ones, each plus g. If they tie once they're rounded, the answer names the earliest.
-  - The range bound is max(0, -g) if the capacity is at or beyond an end of the range. Otherwise it's (mean - low)(high - capacity) / (high - low) with both ends, mean - low with only a low end, and high - capacity with only a high end.
+- With g as the capacity minus the mean, the average overtime has three limits, whether or not the quantity is whole. The average idle time has the same ones, each plus g. Each that applies is rounded up to a multiple of the step. The answer is the least, and names the earliest if they tie.
+  - The range bound needs an end of the range. It's max(0, -g) if the capacity is at or beyond an end. Otherwise it's (mean - low)(high - capacity) / (high - low) with both ends, mean - low with only a low end, and high - capacity with only a high end.
   - Scarf's bound is (√(variance + g²) - g) / 2.
-  - The fourth-power bound is max(0, -g) + 27 × fourth / (256 × |g|³), with the fourth central moment.
+  - The fourth-power bound needs the fourth central moment, and a g that isn't 0. It's max(0, -g) + 27 × fourth / (256 × |g|³).
 - A capacity, a floor or an average's limit prints exactly: as a decimal with no trailing zeros if it has one that ends, and otherwise as a fraction.
 
 **Estimates**
