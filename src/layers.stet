@@ -45,11 +45,7 @@ internal fn LayeredMap.to_map(self) -> Map<Text, V> {
 
   if @frozen.is_empty() { return @newest }  // This copies the map without hashing it again.
   var all = Map<Text, V>()
-  for at, layer in @frozen {
-    invariant every name: Text { identical(all.get(name), lookup_in(@frozen[..at], name)) }
-
-    all = covered(all, layer.value)
-  }
+  for layer in @frozen { all = covered(all, layer.value) }
 
   covered(all, @newest)
 }

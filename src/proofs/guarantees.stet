@@ -102,6 +102,7 @@ proof fn rounding_keeps_tail(table: Table, gap: Int, first: Int) {
 
   claim tables.tail(table.rows, first_gap) == tables.tail(table.rows, gap)
 
+  // Rounding the start of the tail passes no row, since each has a whole value.
   prove every row in table.rows { (row.distance >= gap) == (row.distance >= first_gap) } by {
     start = Rational { top: table.mean + gap, bottom: table.scale }
     rounding.passes_no_whole(start, first, Rational { ..start, top: table.mean + row.distance })

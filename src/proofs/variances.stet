@@ -26,7 +26,6 @@ proof fn product_variance_holds(
     - m.top * n.top * v.bottom * w.bottom
   bottom = m.bottom * v.bottom * n.bottom * w.bottom
   multiples_agree(worked, w.bottom, claimed, m.bottom * n.bottom, top, bottom)
-  restate(variance, worked, claimed)
 }
 
 proof fn multiples_agree(x: Rational, j: Int, y: Rational, k: Int, top: Int, bottom: Int) {

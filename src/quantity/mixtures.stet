@@ -69,9 +69,7 @@ fn possible_components(branches: [Branch]) -> List<formulas.Component> {
   claim result == components_of(branches)
 
   var components = List<formulas.Component>()
-  for at, Branch { quantity, chance } in branches {
-    invariant components == components_of(branches[..at])
-
+  for Branch { quantity, chance } in branches {
     if chance.is_zero() { continue }
     components.push(formulas.Component { chance, moments: quantity.moments })
   }

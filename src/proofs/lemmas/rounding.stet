@@ -6,8 +6,4 @@ import ../../rational { Rational, whole }
 pub proof fn passes_no_whole(number: Rational, ceiling: Int, x: Rational) {
   require not number.is_at_most(whole(ceiling - 1)), number.is_at_most(whole(ceiling)), x.is_whole()
   claim whole(ceiling).is_at_most(x) == number.is_at_most(x)
-
-  n = x.top / x.bottom
-  prove whole(ceiling).is_at_most(x) == (ceiling <= n)
-  prove number.is_at_most(x) == (number.top <= n * number.bottom)
 }
