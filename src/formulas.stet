@@ -1,5 +1,5 @@
 // The moments of combinations. These take for granted that their arguments are independent, which
-// quantity.stet sees to. A result's third or fourth moment is unknown if an argument's is.
+// their callers see to. A result's third or fourth moment is unknown if an argument's is.
 
 part proofs/variances
 
